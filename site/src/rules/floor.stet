@@ -5,3 +5,21 @@ pub const width = 800.0
 pub const depth = 600.0
 
 pub data Basket { center: Vector, radius: F64 }
+
+// Area is measured by counting spots. There's one in each 5 cm square of the floor.
+const spacing = 5.0
+const spots_in_row = 160
+const rows = 120
+
+pub const spot_count = spots_in_row * rows
+pub const spots_per_square_meter = 400
+
+expect F64(spots_in_row) * spacing == width and F64(rows) * spacing == depth
+
+// Each spot is off the center of its square by a different amount. On an even grid, the edge of a
+// strip could gain or lose a whole line of spots at once.
+pub fn spot_position(spot: Int) -> Vector {
+  corner = Vector(F64(spot % spots_in_row), F64(spot / spots_in_row))
+  nudge = Vector(F64(spot * 61 % 97) + 0.5, F64(spot * 41 % 97) + 0.5) / 97.0
+  (corner + nudge) * spacing
+}
