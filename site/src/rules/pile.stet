@@ -70,6 +70,21 @@ pub fn Pile.print_areas(self) -> List<Int> {
   areas
 }
 
+// The level of the lowest strip of this print that has any area in view.
+pub fn Pile.lowest_in_view(self, print: PrintId) -> Int? {
+  claim (result is none) == (@print_area(print) == 0)
+  claim if result is some(level) {
+    @area_if_print(level, print) > 0
+      and every lower in 0..level { @area_if_print(lower, print) == 0 }
+  }
+
+  for level, area in @layer_areas() {
+    if area > 0 and @layers[level].strip.bolt.print == print { return level }
+  }
+
+  none
+}
+
 pub spec fn Pile.layer_area(self, level: Int) -> Int {
   range_list(0, spot_count).count(spot => @is_in_view(level, spot))
 }

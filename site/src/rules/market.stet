@@ -1,0 +1,138 @@
+// One day's trade: the bolts to throw, the customers to serve, and the sales.
+import ./aim { Aim }
+import ./floor { Basket }
+import ./pile { Layer, Pile }
+import ./strip { Bolt, PrintId, Strip }
+
+// This many bolts are within reach, and this many customers can see the floor.
+pub const bolts_at_hand = 3
+pub const places_at_stall = 3
+
+// Money is in CFA francs.
+pub const price_per_meter = 2000
+pub const chain_bonus = 5000
+pub const spare_bolt_bonus = 5000
+
+// Each sale brings this many bolts out of the storeroom, on a day that has one.
+pub const restock = 2
+
+// An area, as a number of spots.
+pub type Want = Int where it > 0
+
+pub data Customer { key id: Int, print: PrintId, wants: Want }
+
+pub data Sale { customer: Customer, layer: Layer, price: Int, bonus: Int }
+
+pub type Market {
+  pub readonly baskets: List<Basket>,
+  pub readonly bolts: List<Bolt>,
+  storeroom: List<Bolt>,
+  pub readonly line: List<Customer>,
+  pub readonly pile: Pile = Pile(),
+  pub readonly sales: List<Sale> = [],
+
+  // The number of sales since the last throw.
+  chain: Int = 0,
+}
+
+pub fn Market.new(
+  baskets: [Basket],
+  bolts: [Bolt],
+  line: [Customer],
+  storeroom: [Bolt] = [],
+) -> Market {
+  Market { baskets, bolts, storeroom, line }
+}
+
+pub fn Market.at_hand(self) -> [Bolt] { @bolts[..min(@bolts.size, bolts_at_hand)] }
+pub fn Market.at_stall(self) -> [Customer] { @line[..min(@line.size, places_at_stall)] }
+
+// Whether there's no throw left to make.
+pub fn Market.is_over(self) -> Bool { @line.is_empty() or @bolts.is_empty() }
+
+// The strip that a throw would lay.
+pub fn Market.strip_for(self, slot: Int, aim: Aim) -> Strip {
+  strip.unroll(@at_hand()[slot], aim, @baskets)
+}
+
+pub fn Market.bowl(edit self, slot: Int, aim: Aim) {
+  require 0 <= slot < @at_hand().size
+
+  // The bolt is used up, and its cloth goes on top of all the rest.
+  claim @bolts == (old @bolts)[..slot] + (old @bolts)[slot + 1..]
+  claim @pile.layers.last()?.strip.bolt == old @bolts[slot]
+  claim identical(@pile.layers[..@pile.layers.size - 1], old @pile.layers[..])
+
+  @pile.lay(@strip_for(slot, aim))
+  _ = @bolts.remove(slot)
+  @chain = 0
+}
+
+spec fn Market.is_satisfied(self, customer: Customer) -> Bool {
+  @pile.print_area(customer.print) >= customer.wants
+}
+
+// Sells to the first customer at the stall who sees enough of her print, if there is one. She takes
+// the lowest strip of it that she can see.
+pub fn Market.sell(edit self) -> Sale? {
+  spec before = old self
+  claim (result is none)
+    == every customer in before.at_stall() { not before.is_satisfied(customer) }
+  claim if result is none { identical(self, before) }
+
+  // The buyer was at the stall and saw enough. She leaves, and nobody else does.
+  claim if result is some(sale) {
+    any place in 0..before.at_stall().size {
+      sale.customer == before.line[place]
+        and before.is_satisfied(sale.customer)
+        and @line == before.line[..place] + before.line[place + 1..]
+    }
+  }
+
+  // Exactly one strip goes, and the others lie as they did. She's never sold cloth that's hidden or
+  // face down, or that has another print.
+  claim if result is some(sale) {
+    any level in 0..before.pile.layers.size {
+      identical(sale.layer, before.pile.layers[level])
+        and identical(@pile.layers, before.pile.layers[..level] + before.pile.layers[level + 1..])
+        and before.pile.layer_area(level) > 0
+        and sale.layer.strip.bolt.print == sale.customer.print
+    }
+  }
+
+  areas = @pile.print_areas()
+  place = try @at_stall().find_where(customer => areas[customer.print] >= customer.wants)
+  customer = @line.remove(place)
+  level = @pile.lowest_in_view(customer.print) else panic("a print that's in view has a strip")
+  layer = @pile.layers[level]
+  sale = Sale { customer, layer, price: price_of(layer.strip), bonus: @chain * chain_bonus }
+  @pile.pull_out(level)
+  @ring_up(sale)
+  sale
+}
+
+fn Market.ring_up(edit self, take sale: Sale) {
+  @sales.push(sale)
+  @chain += 1
+  fetched = min(restock, @storeroom.size)
+  @bolts.extend(@storeroom[..fetched])
+  @storeroom.remove_range(0, fetched)
+}
+
+// A whole turn: a throw, and then every sale that follows from it.
+pub fn Market.play(edit self, slot: Int, aim: Aim) {
+  @bowl(slot, aim)
+  while @sell() is not none {}
+}
+
+// Only unrolled cloth is paid for, by the whole 10 cm.
+fn price_of(strip: Strip) -> Int { strip.length / 10 * (price_per_meter / 10) }
+
+// Bolts that are left over earn a bonus, once everybody has been served.
+pub fn Market.closing_bonus(self) -> Int {
+  if @line.is_empty() { @bolts.size * spare_bolt_bonus } else { 0 }
+}
+
+pub fn Market.takings(self) -> Int {
+  @sales.sum(sale => sale.price + sale.bonus) + @closing_bonus()
+}
