@@ -1,0 +1,62 @@
+// Each throw is a bolt's slot, where to stand and the angle. A beam search found these.
+fn solution(day: Day) -> List<(Int, Int, Int)> {
+  match day {
+    :monday => [(1, 350, -60), (1, 450, 30), (2, 50, 18), (0, 350, 30), (0, 350, 12)]
+    :tuesday => [
+      (0, 50, -12), (2, 450, -36), (0, 750, -66), (0, 450, 36), (1, 350, 36), (2, 250, -30),
+      (1, 350, -36), (0, 750, -72),
+    ]
+    :wednesday => [
+      (1, 450, -42), (2, 50, 60), (2, 250, 42), (2, 750, -48), (1, 750, -54), (1, 550, -48),
+      (1, 750, -54),
+    ]
+    :thursday => [
+      (1, 50, 48), (1, 150, 78), (2, 350, -24), (2, 350, -24), (2, 450, 24), (2, 350, -24),
+      (2, 50, 48), (0, 350, -24), (1, 150, 78),
+    ]
+    :friday => [
+      (0, 350, 48), (1, 350, 48), (2, 350, -42), (0, 250, -30), (2, 150, 42), (2, 350, -42),
+      (2, 350, 48), (0, 250, 48), (1, 350, 48),
+    ]
+    :saturday => [
+      (1, 750, -66), (0, 250, 48), (2, 50, 42), (2, 350, 36), (2, 250, 48), (2, 750, -66),
+      (0, 50, 24), (0, 750, -66), (2, 50, 66), (1, 350, 42), (2, 450, 36), (0, 350, 42),
+      (2, 250, 48),
+    ]
+    :night => []
+  }
+}
+
+test "three stars can be won on every day that has a target" {
+  day = each(Day.all)
+  target = day.target else return
+  var market = day.open(0)
+  for (slot, stand, angle) in solution(day) { market.play(slot, Aim(F64(stand), F64(angle))) }
+
+  expect stars(market, target) == 3
+}
+
+test "nobody is ready to buy when a day opens" {
+  var market = each(Day.all).open(0)
+  expect market.sell() is none and not market.is_over()
+}
+
+test "stars come with half of the customers, all of them, and the target" {
+  var market =
+    Market([], bolts([(0, 2), (0, 2), (0, 2), (0, 2)]), line([(0, 1), (0, 1), (0, 1), (0, 1)]))
+  var earned = List<Int>()
+  while not market.is_over() {
+    market.play(0, Aim(400.0, 0.0))
+    earned.push(stars(market, 16_001))
+  }
+
+  expect earned == [0, 1, 1, 2] and stars(market, 16_000) == 3
+}
+
+test "each night is dealt differently, and ends with a customer who can't be satisfied" {
+  night = Day.night.open(1)
+  expect night.bolts != Day.night.open(2).bolts and night.bolts.size == 5
+  expect (night.line.last()?.wants else 0) > floor.spot_count
+}
+
+expect Day.saturday.next() == :night and Day.night.next() is none
