@@ -6,14 +6,15 @@ import ./market { Customer, Market }
 import ./strip { Bolt }
 import ./vector { Vector }
 
-pub table Day | title: Str     | target: Int? | lesson: Str {
-  monday      | "Monday"       | 60_000       | "Show each customer enough of her print, and she'll buy a strip of it."
-  tuesday     | "Tuesday"      | 108_000      | "A wall folds cloth onto its pale back. A second wall turns it face up again."
-  wednesday   | "Wednesday"    | 118_000      | "A sale uncovers what lay beneath. If that makes another sale, it earns a bonus."
-  thursday    | "Thursday"     | 100_000      | "The porters have left baskets everywhere. Thread the gaps, or use one as a brake."
-  friday      | "Friday"       | 200_000      | "The long bolts have come in. Mind where their backs will land."
-  saturday    | "Saturday"     | 180_000      | "There's a wedding tomorrow, and all of Lomé needs cloth."
-  night       | "Night market" | none         | "Each sale earns two more bolts, and each customer wants more than the last."
+// A day that has a seed always has the same prints.
+pub table Day | title: Str     | seed: Int? | target: Int? | lesson: Str {
+  monday      | "Monday"       | 9          | 60_000       | "Show each customer enough of her print, and she'll buy a strip of it."
+  tuesday     | "Tuesday"      | 3          | 108_000      | "A wall folds cloth onto its pale back. A second wall turns it face up again."
+  wednesday   | "Wednesday"    | 7          | 118_000      | "A sale uncovers what lay beneath. If that makes another sale, it earns a bonus."
+  thursday    | "Thursday"     | 0          | 100_000      | "The porters have left baskets everywhere. Thread the gaps, or use one as a brake."
+  friday      | "Friday"       | 8          | 200_000      | "The long bolts have come in. Mind where their backs will land."
+  saturday    | "Saturday"     | 1          | 180_000      | "There's a wedding tomorrow, and all of Lomé needs cloth."
+  night       | "Night market" | none       | none         | "Each sale earns two more bolts, and each customer wants more than the last."
 }
 
 pub fn Day.next(self) -> Day? { Day.all.get(Int(self) + 1) }
@@ -28,7 +29,7 @@ pub fn stars(market: Market, target: Int) -> Int {
   if market.sales.size >= market.line.size { 1 } else { 0 }
 }
 
-// Only the night market depends on the seed.
+// Only the night market's stock and customers depend on the seed.
 pub fn Day.open(self, seed: Int) -> Market {
   match self {
     :monday => monday()

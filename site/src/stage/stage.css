@@ -1,0 +1,6 @@
+svg {
+  display: block;
+  width: 100%;
+  border-radius: 12px;
+  box-shadow: 0 6px 20px rgb(40 20 5 / 0.25);
+}

@@ -1,0 +1,25 @@
+// The market floor, seen from above. One unit of the drawing is a centimeter.
+import ../game
+import ../rules/floor
+import ./cloth { Cloth }
+import ./scenery { Baskets, Ground, Walls, step, wall }
+
+const stage_width = floor.width + wall * 2.0
+const stage_height = wall + floor.depth + step
+
+pub view Stage() {
+  <svg
+    id="stage"
+    viewBox="{-wall} {-wall} {stage_width} {stage_height}"
+    role="img"
+    aria-label="The market floor, with {game.market.pile.layers.size.with_noun("strip", "strips")} of cloth"
+  >
+    <clipPath id="within-walls"><rect width={floor.width} height={floor.depth}/></clipPath>
+    <Ground/>
+    <g clip-path="url(#within-walls)">
+      for layer in game.market.pile.layers { <Cloth strip={layer.strip}/> }
+    </g>
+    <Walls/>
+    <Baskets baskets={game.market.baskets}/>
+  </svg>
+}
