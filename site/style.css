@@ -11,3 +11,6 @@
   --gain: light-dark(#0b6e35, #7ddc9a);
   --loss: light-dark(#b3201f, #ff9d8c);
 }
+
+h1, h2 { margin: 0 }
+main h2 { font-size: 1.05rem }

@@ -1,1 +1,24 @@
-.page { max-width: 54rem; margin: auto; padding: 0.75rem 1rem }
+/* The floor is as wide as it can be while all of it fits in the window's height. */
+.page {
+  --floor-width: max(26rem, (100dvh - 8.75rem) * 1.19);
+  max-width: calc(var(--floor-width) + 26rem);
+  margin: auto;
+  padding: 0.75rem 1rem;
+}
+
+header { display: flex; flex-wrap: wrap; gap: 0.5rem 1rem; align-items: center; margin-bottom: 0.6rem }
+
+main {
+  display: grid;
+  grid-template: "floor customers" auto "floor bolts" 1fr / minmax(0, 1fr) 22.5rem;
+  gap: 0.4rem 1.5rem;
+}
+
+.floor { grid-area: floor }
+.bolts { grid-area: bolts }
+
+@media (max-width: 52rem) {
+  .page { max-width: var(--floor-width); padding: 0.6rem }
+  h1 { font-size: 1.15rem }
+  main { grid-template: "customers" "floor" "bolts" / minmax(0, 1fr) }
+}

@@ -2,6 +2,8 @@
 import ../game
 import ../rules/floor
 import ./cloth { Cloth }
+import ./guide { Guide }
+import ./seller { Seller }
 import ./scenery { Baskets, Ground, Walls, step, wall }
 
 const stage_width = floor.width + wall * 2.0
@@ -18,8 +20,10 @@ pub view Stage() {
     <Ground/>
     <g clip-path="url(#within-walls)">
       for layer in game.market.pile.layers { <Cloth strip={layer.strip}/> }
+      if game.planned is some(planned) { <Guide strip={planned}/> }
     </g>
     <Walls/>
     <Baskets baskets={game.market.baskets}/>
+    <Seller aim={game.aim}/>
   </svg>
 }

@@ -1,0 +1,20 @@
+// Steps and questions that the page's tests share.
+import test_tabs { BrowserTab, css }
+
+pub fn take_aim(tab: BrowserTab, slot: Int, stand: Int, angle: Int) {
+  tab.click(css(".bolt:nth-child({slot + 1})"))
+  tab.type("Walk", "{stand}")
+  tab.type("Aim", "{angle}")
+}
+
+pub fn bowl(tab: BrowserTab, slot: Int, stand: Int, angle: Int) {
+  take_aim(tab, slot, stand, angle)
+  tab.click("Bowl")
+}
+
+// An attribute of the first panel of each strip, from the floor up.
+pub fn strips(tab: BrowserTab, attribute: Str) -> List<Text> {
+  List.filled_by(tab.count(css(".strip")), i => {
+    tab.attribute(css(".strip:nth-child({i + 1}) > :first-child .cloth"), attribute) else ""
+  })
+}

@@ -1,0 +1,38 @@
+import ../rules/aim { Aim }
+import ../rules/floor
+import ../rules/vector { Vector }
+
+// The seller is seen from above, as she leans over the near wall with a hand on each end of a bolt.
+pub view Seller(aim: Aim) {
+  body = Vector(aim.stand, floor.depth + 28.0)
+  grip = aim.start() - body - aim.heading() * 9.0
+  across = aim.heading().turned_right()
+  lean = Vector.heading(aim.angle / 3.0).turned_right()
+
+  <g class="seller" transform="translate({body.x} {body.y})">
+    <path class="arrows" d="M-68 10l-9 9l9 9M-82 10l-9 9l9 9M68 10l9 9l-9 9M82 10l9 9l-9 9"/>
+    for side in [-1, 1] {
+      <Arm shoulder={lean * (31.0 * F64(side))} hand={grip + across * (24.0 * F64(side))}/>
+    }
+    <g class="outlined" transform="rotate({aim.angle / 3.0})">
+      <ellipse cy="18" rx="42" ry="31" fill="url(#face-5)"/>
+      <rect x="-42" y="-15" width="84" height="33" rx="16" fill="#fff4dc"/>
+      <circle cx="-17" cy="-16" r="4" fill="#f7b90f"/>
+      <circle cx="17" cy="-16" r="4" fill="#f7b90f"/>
+      <circle cy="-15" r="15" fill="#5d331d"/>
+      <path d="M0 10C-30 4 -26 36 0 14C26 36 30 4 0 10Z" fill="#f7b90f"/>
+      <ellipse cy="-4" rx="20" ry="18" fill="#ee4f8b"/>
+      <path d="M-19 -7Q0 -17 18 2M-16 6Q-2 -7 11 10" fill="none"/>
+    </g>
+  </g>
+}
+
+view Arm(shoulder: Vector, hand: Vector) {
+  elbow = (shoulder + hand) / 2.0 + shoulder * 0.5
+  curve = "M{shoulder.x} {shoulder.y}Q{elbow.x} {elbow.y} {hand.x} {hand.y}"
+
+  <path d={curve} fill="none" stroke="#1c1633" stroke-width="14"/>
+  <circle class="outlined" cx={hand.x} cy={hand.y} r="8.5" fill="#5d331d"/>
+  <path d={curve} fill="none" stroke="#5d331d" stroke-width="11"/>
+  <path class="bangles" d={curve} pathLength="100"/>
+}

@@ -1,0 +1,26 @@
+section { display: grid; gap: 0.6rem; align-content: start }
+
+.at-hand { display: grid; grid-template-columns: repeat(3, 1fr); gap: 0.6rem; min-height: 5rem }
+.at-hand p { grid-column: 1 / -1; place-self: center }
+
+.bolt {
+  display: grid;
+  gap: 0.15rem;
+  padding: 0.3rem 0.3rem 0.15rem;
+  justify-content: stretch;
+  border-radius: var(--radius);
+  background: var(--slip);
+  box-shadow: 0 0 0 1px var(--rule);
+  font-weight: 600;
+  text-align: center;
+  transition: translate 0.12s, box-shadow 0.12s;
+}
+
+.bolt svg { width: 100%; height: auto; border-radius: 6px }
+.bolt:hover { translate: 0 -2px }
+.bolt[aria-pressed="true"] { box-shadow: 0 0 0 3px var(--primary-text), 0 5px 10px rgb(0 0 0 / 0.25) }
+
+.controls { display: grid; grid-template-columns: 1fr 6rem; gap: 0.3rem 0.9rem }
+.controls label { display: grid; grid-template-columns: 2.4rem 1fr; align-items: center; margin: 0 }
+.controls input { grid-column: 2; min-width: 0; width: 100% }
+.controls button { grid-area: 1 / 2 / 3; height: auto; font-size: 1.15rem; font-weight: 700 }

@@ -1,0 +1,67 @@
+// The seller's stock, and the controls for throwing it.
+import ../game
+import ../rules/aim { leftmost, rightmost, widest_angle }
+import ../rules/strip { Bolt }
+import ../words { meters }
+import ./queue { Queue, Waiting }
+
+pub view Bolts() {
+  at_hand = game.market.at_hand()
+
+  <section aria-labelledby="bolts-title">
+    <h2 id="bolts-title">"Your bolts"</h2>
+    <div class="at-hand">
+      for slot, bolt in at_hand key slot { <BoltButton slot={slot} bolt={bolt}/> }
+      if at_hand.is_empty() { <p class="muted">"You've thrown them all."</p> }
+    </div>
+    <Queue label="Next up">
+      for i, bolt in game.market.bolts[at_hand.size..] key i {
+        <Waiting print={bolt.print} amount={meters(bolt.length)}/>
+      }
+    </Queue>
+    <Controls/>
+  </section>
+}
+
+view BoltButton(slot: Int, bolt: Bolt) {
+  <button
+    class="bolt plain"
+    aria-label="{game.prints[bolt.print].name()}, {meters(bolt.length)}"
+    aria-pressed={slot == game.slot}
+    on.click={game.pick_up(slot)}
+  >
+    <svg viewBox="0 -26 104 52" aria-hidden="true">
+      <rect y="-26" width="104" height="52" fill="url(#face-{bolt.print})"/>
+    </svg>
+    {meters(bolt.length)}
+  </button>
+}
+
+view Controls() {
+  <div class="controls">
+    <label>
+      "Walk"
+      <input
+        type="range"
+        min={leftmost}
+        max={rightmost}
+        value={game.aim.stand}
+        on.input={game.walk_to(value)}
+      />
+    </label>
+    <label>
+      "Aim"
+      <input
+        type="range"
+        min={-widest_angle}
+        max={widest_angle}
+        step="0.5"
+        value={game.aim.angle}
+        on.input={game.turn_to(value)}
+      />
+    </label>
+
+    // A button that's really disabled would lose the keyboard's focus on every throw.
+    <button class="primary" aria-disabled={not game.can_bowl} on.click={game.bowl()}>"Bowl"</button>
+  </div>
+}
