@@ -7,6 +7,10 @@
 }
 
 header { display: flex; flex-wrap: wrap; gap: 0.5rem 1rem; align-items: center; margin-bottom: 0.6rem }
+h1 { margin-right: auto }
+
+.takings { margin: 0; font-size: 0.8rem; white-space: nowrap }
+.takings b { font-size: 1.3rem; font-variant-numeric: tabular-nums }
 
 main {
   display: grid;
@@ -15,6 +19,7 @@ main {
 }
 
 .floor { grid-area: floor }
+.customers { grid-area: customers }
 .bolts { grid-area: bolts }
 
 @media (max-width: 52rem) {

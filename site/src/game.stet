@@ -2,7 +2,13 @@
 import ./prints/print
 import ./rules/aim { Aim }
 import ./rules/days { Day }
+import ./rules/market { Customer }
 import ./rules/strip { Strip }
+
+const names: List<Text> = [
+  "Afi", "Kafui", "Adjo", "Dédé", "Yawa", "Sika", "Abla", "Mawusi", "Essi", "Ama", "Ayélé", "Akou",
+  "Elom",
+]
 
 pub var day = Day.monday
 pub var seed = @day.seed else 0
@@ -12,19 +18,46 @@ pub var market = @day.open(@seed)
 pub var slot = 0
 pub var aim = Aim(400.0, 0.0)
 
+// After a throw, no guide is drawn over the fresh cloth until the player aims again.
+var is_aiming = true
+
 pub live prints = print.generate(@seed)
 pub live can_bowl = not @market.is_over()
-pub live planned: Strip? = if @can_bowl { @market.strip_for(@slot, @aim) } else { none }
 
-pub fn pick_up(wanted: Int) {
-  if wanted < @market.at_hand().size { @slot = wanted }
+pub live planned: Strip? = if @can_bowl and @is_aiming {
+  @market.strip_for(@slot, @aim)
+} else {
+  none
 }
 
-pub fn walk_to(stand: F64) { @aim = Aim(stand, @aim.angle) }
-pub fn turn_to(angle: F64) { @aim = Aim(@aim.stand, angle) }
+// The area of each print that's in view, and what it would be once the planned strip had landed.
+pub live areas = @market.pile.print_areas()
+
+pub live forecast = if @planned is some(planned) {
+  @market.pile.areas_with(planned)
+} else {
+  @areas
+}
+
+pub fn name_of(customer: Customer) -> Text { names[(@seed + customer.id) % names.size] }
+
+pub fn pick_up(wanted: Int) {
+  if wanted >= @market.at_hand().size { return }
+  @slot = wanted
+  @is_aiming = true
+}
+
+fn take_aim(wanted: Aim) {
+  @aim = wanted
+  @is_aiming = true
+}
+
+pub fn walk_to(stand: F64) { take_aim(Aim(stand, @aim.angle)) }
+pub fn turn_to(angle: F64) { take_aim(Aim(@aim.stand, angle)) }
 
 pub fn bowl() {
   if not @can_bowl { return }
   @market.play(@slot, @aim)
   @slot = 0
+  @is_aiming = false
 }

@@ -70,6 +70,13 @@ pub fn Pile.print_areas(self) -> List<Int> {
   areas
 }
 
+// The area of each print that would be in view with this strip on top.
+pub fn Pile.areas_with(self, strip: Strip) -> List<Int> {
+  var pile = copy self
+  pile.lay(strip)
+  pile.print_areas()
+}
+
 // The level of the lowest strip of this print that has any area in view.
 pub fn Pile.lowest_in_view(self, print: PrintId) -> Int? {
   claim (result is none) == (@print_area(print) == 0)

@@ -19,7 +19,7 @@ pub view Seller(aim: Aim) {
       <rect x="-42" y="-15" width="84" height="33" rx="16" fill="#fff4dc"/>
       <circle cx="-17" cy="-16" r="4" fill="#f7b90f"/>
       <circle cx="17" cy="-16" r="4" fill="#f7b90f"/>
-      <circle cy="-15" r="15" fill="#5d331d"/>
+      <circle cy="-15" r="15" fill="#6b3d24"/>
       <path d="M0 10C-30 4 -26 36 0 14C26 36 30 4 0 10Z" fill="#f7b90f"/>
       <ellipse cy="-4" rx="20" ry="18" fill="#ee4f8b"/>
       <path d="M-19 -7Q0 -17 18 2M-16 6Q-2 -7 11 10" fill="none"/>
@@ -32,7 +32,7 @@ view Arm(shoulder: Vector, hand: Vector) {
   curve = "M{shoulder.x} {shoulder.y}Q{elbow.x} {elbow.y} {hand.x} {hand.y}"
 
   <path d={curve} fill="none" stroke="#1c1633" stroke-width="14"/>
-  <circle class="outlined" cx={hand.x} cy={hand.y} r="8.5" fill="#5d331d"/>
-  <path d={curve} fill="none" stroke="#5d331d" stroke-width="11"/>
+  <circle class="outlined" cx={hand.x} cy={hand.y} r="8.5" fill="#6b3d24"/>
+  <path d={curve} fill="none" stroke="#6b3d24" stroke-width="11"/>
   <path class="bangles" d={curve} pathLength="100"/>
 }

@@ -1,0 +1,55 @@
+// The customers at the stall, with how much each can see now, and would see after the next throw.
+import ../game
+import ../rules/market { Customer }
+import ../words { area_figure, square_meters }
+import ./portrait { Portrait }
+import ./queue { Queue, Waiting }
+
+pub view Customers() {
+  at_stall = game.market.at_stall()
+
+  <section aria-labelledby="customers-title">
+    <h2 id="customers-title">"Customers"</h2>
+    <div class="at-stall">
+      for customer in at_stall { <Card customer={customer}/> }
+      if at_stall.is_empty() { <p class="nobody muted">"Everybody has her cloth."</p> }
+    </div>
+    <Queue label="In line">
+      for customer in game.market.line[at_stall.size..] {
+        <Waiting print={customer.print} amount={square_meters(customer.wants)}/>
+      }
+    </Queue>
+  </section>
+}
+
+view Card(customer: Customer) {
+  seen = game.areas[customer.print]
+  expected = game.forecast[customer.print]
+
+  <article class="customer">
+    <div class="portrait">
+      <Portrait id={customer.id} print={customer.print} is_pleased={expected >= customer.wants}/>
+    </div>
+    <h3>{game.name_of(customer)} " " <small>{game.prints[customer.print].name()}</small></h3>
+    <Meter customer={customer} seen={seen} expected={expected}/>
+    <p class="figures">
+      <span class="seen"><b>{area_figure(seen)}</b> " of {square_meters(customer.wants)}"</span>
+      if area_figure(expected) != area_figure(seen) {
+        <span class="forecast" class.loss={expected < seen}>
+          "→ {area_figure(expected)}"
+          if expected >= customer.wants { " ✓" }
+        </span>
+      }
+    </p>
+  </article>
+}
+
+// The bar is solid as far as the throw leaves it alone, and striped where it would gain or lose.
+view Meter(customer: Customer, seen: Int, expected: Int) {
+  <div class="gauge" aria-hidden="true" style.color={game.prints[customer.print].color(:ground)}>
+    <div class="changing" style.width="{percent(max(seen, expected), customer)}%"></div>
+    <div class="steady" style.width="{percent(min(seen, expected), customer)}%"></div>
+  </div>
+}
+
+fn percent(area: Int, customer: Customer) -> Int { min(area * 100 / customer.wants, 100) }
