@@ -1,4 +1,5 @@
 // The day that's being played.
+import ./motion
 import ./prints/print
 import ./rules/aim { Aim }
 import ./rules/days { Day }
@@ -22,7 +23,7 @@ pub var aim = Aim(400.0, 0.0)
 var is_aiming = true
 
 pub live prints = print.generate(@seed)
-pub live can_bowl = not @market.is_over()
+pub live can_bowl = not @market.is_over() and not bowl.running
 
 pub live planned: Strip? = if @can_bowl and @is_aiming {
   @market.strip_for(@slot, @aim)
@@ -31,7 +32,10 @@ pub live planned: Strip? = if @can_bowl and @is_aiming {
 }
 
 // The area of each print that's in view, and what it would be once the planned strip had landed.
-pub live areas = @market.pile.print_areas()
+pub live areas = match motion.moving {
+  some(moving) => @market.pile.areas_cut_short(moving.throw, moving.length)
+  none => @market.pile.print_areas()
+}
 
 pub live forecast = if @planned is some(planned) {
   @market.pile.areas_with(planned)
@@ -55,9 +59,13 @@ fn take_aim(wanted: Aim) {
 pub fn walk_to(stand: F64) { take_aim(Aim(stand, @aim.angle)) }
 pub fn turn_to(angle: F64) { take_aim(Aim(@aim.stand, angle)) }
 
-pub fn bowl() {
-  if not @can_bowl { return }
-  @market.play(@slot, @aim)
+pub action bowl() {
+  skip if running
+
+  if @market.is_over() { return }
+  @market.bowl(@slot, @aim)
   @slot = 0
   @is_aiming = false
+  await motion.roll_out(@market.pile.layers.last() else panic("a strip has just been laid"))
+  while @market.sell() is not none {}
 }

@@ -1,5 +1,5 @@
 // Steps and questions that the page's tests share.
-import test_tabs { BrowserTab, css }
+import test_tabs { BrowserTab, css, wait }
 
 pub fn take_aim(tab: BrowserTab, slot: Int, stand: Int, angle: Int) {
   tab.click(css(".bolt:nth-child({slot + 1})"))
@@ -10,6 +10,13 @@ pub fn take_aim(tab: BrowserTab, slot: Int, stand: Int, angle: Int) {
 pub fn bowl(tab: BrowserTab, slot: Int, stand: Int, angle: Int) {
   take_aim(tab, slot, stand, angle)
   tab.click("Bowl")
+  settle(tab)
+}
+
+// Waits for a throw, and for any sales that follow it.
+pub fn settle(tab: BrowserTab) {
+  tab.set_frame_rate(4)
+  wait(20s)
 }
 
 // An attribute of the first panel of each strip, from the floor up.

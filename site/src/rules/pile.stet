@@ -1,6 +1,6 @@
 // The cloth on the floor, and how much of it can be seen.
 import ./floor { spot_count }
-import ./strip { PrintId, Strip, print_count }
+import ./strip { Centimeters, PrintId, Strip, print_count }
 
 // `throw` is the number of bolts that were thrown before this one.
 pub data Layer { key throw: Int, strip: Strip }
@@ -74,6 +74,16 @@ pub fn Pile.print_areas(self) -> List<Int> {
 pub fn Pile.areas_with(self, strip: Strip) -> List<Int> {
   var pile = copy self
   pile.lay(strip)
+  pile.print_areas()
+}
+
+// The area of each print that would be in view if one throw's strip were no longer than this.
+pub fn Pile.areas_cut_short(self, throw: Int, length: Centimeters) -> List<Int> {
+  var pile = Pile()
+  for layer in @layers {
+    pile.lay(if layer.throw == throw { layer.strip.up_to(length) } else { layer.strip })
+  }
+
   pile.print_areas()
 }
 

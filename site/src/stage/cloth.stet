@@ -1,13 +1,26 @@
 import ../rules/course { Panel, cloth_width, half_width }
 import ../rules/strip { Strip }
+import ./rolls { Roll }
 
-// Draws each panel whole, and relies on the stage to cut it off at the walls.
-pub view Cloth(strip: Strip) {
+// Draws this much of a strip, and the rest of its bolt as a roll at the end. Each panel is drawn
+// whole, and the stage cuts it off at the walls.
+pub view Cloth(strip: Strip, length: Int) {
+  live panels = strip.panels()
+
+  cloth_left = strip.bolt.length - length
+
   <g class="strip">
-    for i, panel in strip.panels() key i {
+    for i, panel in @panels key i {
       <InPanel panel={panel}>
-        <Band print={strip.bolt.print} panel={panel} length={panel.length}/>
+        <Band print={strip.bolt.print} panel={panel} length={F64(length)}/>
       </InPanel>
+    }
+    if cloth_left > 0 {
+      for i, panel in @panels key i {
+        <InPanel panel={panel}>
+          <Roll print={strip.bolt.print} cloth_left={cloth_left} distance={F64(length)}/>
+        </InPanel>
+      }
     }
   </g>
 }

@@ -1,14 +1,21 @@
 import ../rules/aim { Aim }
 import ../rules/floor
+import ../rules/strip { Bolt }
 import ../rules/vector { Vector }
+import ./rolls { Roll }
 
 // The seller is seen from above, as she leans over the near wall with a hand on each end of a bolt.
-pub view Seller(aim: Aim) {
+pub view Seller(aim: Aim, bolt: Bolt?) {
   body = Vector(aim.stand, floor.depth + 28.0)
-  grip = aim.start() - body - aim.heading() * 9.0
+  grip = aim.start() - body - aim.heading() * 13.0
   across = aim.heading().turned_right()
   lean = Vector.heading(aim.angle / 3.0).turned_right()
 
+  if bolt is some(held) {
+    <g transform="translate({aim.start().x} {aim.start().y}) rotate({aim.angle - 90.0})">
+      <Roll print={held.print} cloth_left={held.length} distance={0.0}/>
+    </g>
+  }
   <g class="seller" transform="translate({body.x} {body.y})">
     <path class="arrows" d="M-68 10l-9 9l9 9M-82 10l-9 9l9 9M68 10l9 9l-9 9M82 10l9 9l-9 9"/>
     for side in [-1, 1] {

@@ -1,5 +1,5 @@
 import test_tabs { css, open_tab }
-import ../playing { bowl, strips, take_aim }
+import ../playing { bowl, settle, strips, take_aim }
 
 with test_tabs
 
@@ -32,5 +32,6 @@ test "the guide and the cloth both stop at a basket" {
   take_aim(tab, 0, 715, 0)
   expect tab.attribute(css(".guide rect"), "width") == "180"
   tab.click("Bowl")
+  settle(tab)
   expect strips(tab, "width") == ["600", "600", "180"]
 }

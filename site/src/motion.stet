@@ -1,0 +1,35 @@
+// The strip that's on the move. The rules have already settled where it ends up.
+import ./rules/pile { Layer }
+import ./rules/roll
+import ./rules/strip { Centimeters }
+
+pub data Moving { throw: Int, length: Centimeters }
+
+pub var moving: Moving? = none
+
+// How much of a layer is lying on the floor at this moment.
+pub fn length_of(layer: Layer) -> Centimeters {
+  if @moving is some(moving) and moving.throw == layer.throw {
+    moving.length
+  } else {
+    layer.strip.length
+  }
+}
+
+fn show(layer: Layer, length: F64) {
+  @moving = Moving {
+    throw: layer.throw,
+    length: length.to_int_clamped(low: 0, high: layer.strip.length),
+  }
+}
+
+pub fn roll_out(take layer: Layer) {
+  show(layer, 0.0)
+  start = await Window.next_frame()
+  while length_of(layer) < layer.strip.length {
+    now = await Window.next_frame()
+    show(layer, roll.unrolled_after(F64(layer.strip.bolt.length), (now - start) / 1000.0))
+  }
+
+  @moving = none
+}
