@@ -2,6 +2,7 @@ import ./game
 import ./prints/patterns { Patterns }
 import ./stage/stage { Stage }
 import ./stall/bolts { Bolts }
+import ./stall/commentary { Commentary }
 import ./stall/customers { Customers }
 import ./words { francs }
 
@@ -14,7 +15,7 @@ view Page() {
     </header>
     <main>
       <div class="customers"><Customers/></div>
-      <div class="floor"><Stage/></div>
+      <div class="floor"><Stage/><Commentary/></div>
       <div class="bolts"><Bolts/></div>
     </main>
   </div>

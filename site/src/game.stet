@@ -3,7 +3,7 @@ import ./motion
 import ./prints/print
 import ./rules/aim { Aim }
 import ./rules/days { Day }
-import ./rules/market { Customer }
+import ./rules/market { Customer, Sale }
 import ./rules/strip { Strip }
 
 const names: List<Text> = [
@@ -22,7 +22,12 @@ pub var aim = Aim(400.0, 0.0)
 // After a throw, no guide is drawn over the fresh cloth until the player aims again.
 var is_aiming = true
 
+// The sale that's being shown. It isn't in `market` until its strip has left the floor.
+pub var selling: Sale? = none
+
 pub live prints = print.generate(@seed)
+live opening = @day.open(@seed)
+pub live has_begun = @market.pile.throws > @opening.pile.throws
 pub live can_bowl = not @market.is_over() and not bowl.running
 
 pub live planned: Strip? = if @can_bowl and @is_aiming {
@@ -67,5 +72,16 @@ pub action bowl() {
   @slot = 0
   @is_aiming = false
   await motion.roll_out(@market.pile.layers.last() else panic("a strip has just been laid"))
-  while @market.sell() is not none {}
+  await make_sales()
+}
+
+fn make_sales() {
+  var after = copy @market
+  while after.sell() is some(sale) {
+    @selling = sale
+    await sleep(700ms)
+    await motion.reel_in(sale.layer)
+    @selling = none
+    @market = after
+  }
 }

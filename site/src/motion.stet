@@ -33,3 +33,17 @@ pub fn roll_out(take layer: Layer) {
 
   @moving = none
 }
+
+// Rolls a sold strip up again, in its own layer, so that it slides out from under later cloth.
+pub fn reel_in(take layer: Layer) {
+  length = F64(layer.strip.length)
+  milliseconds = 450.0 + length / 2.0
+  start = await Window.next_frame()
+  while length_of(layer) > 0 {
+    now = await Window.next_frame()
+    progress = (now - start) / milliseconds
+    show(layer, length * (1.0 - progress * progress))
+  }
+
+  @moving = none
+}

@@ -1,4 +1,4 @@
-import test_tabs { BrowserTab, css, open_tab, wait }
+import test_tabs { BrowserTab, becomes_true, css, open_tab, wait }
 import ./playing { bowl, settle, strips, take_aim }
 
 with test_tabs
@@ -32,4 +32,18 @@ test "a second press while the bolt rolls throws nothing" {
   tab.double_click("Bowl")
   settle(tab)
   expect strips(tab, "width") == ["600", "600", "180"]
+}
+
+test "a sold strip is rolled up from under later cloth, and is paid for once it's gone" {
+  tab = open_tab("/")
+  take_aim(tab, 1, 250, 0)
+  tab.click("Bowl")
+  expect becomes_true(2s, () => tab.texts(css(".price-tag text")) == ["+12,000 F"])
+  expect tab.texts(css(".buying h3")) == ["Ayélé Scarlet Fish"]
+  wait(1100ms)
+  expect 0.0 < width_of(tab, ".strip:first-child > :first-child .cloth") < 600.0
+  expect strips(tab, "width")[1..] == ["600", "500"] and tab.texts(css(".takings b")) == ["0 F"]
+  settle(tab)
+  expect strips(tab, "width") == ["600", "500"] and tab.count(css(".buying, .price-tag")) == 0
+  expect tab.texts(css(".takings b")) == ["12,000 F"]
 }

@@ -32,7 +32,7 @@ pub type Market {
   pub readonly sales: List<Sale> = [],
 
   // The number of sales since the last throw.
-  chain: Int = 0,
+  pub readonly chain: Int = 0,
 }
 
 pub fn Market.new(

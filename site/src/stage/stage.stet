@@ -6,6 +6,7 @@ import ./cloth { Cloth }
 import ./guide { Guide }
 import ./seller { Seller }
 import ./rolls { Sheen }
+import ./sold { Outline, PriceTag }
 import ./scenery { Baskets, Ground, Walls, step, wall }
 
 const stage_width = floor.width + wall * 2.0
@@ -25,6 +26,9 @@ pub view Stage() {
       for layer in game.market.pile.layers {
         <Cloth strip={layer.strip} length={motion.length_of(layer)}/>
       }
+      if game.selling is some(sale) {
+        <Outline strip={sale.layer.strip} length={motion.length_of(sale.layer)}/>
+      }
       if game.planned is some(planned) { <Guide strip={planned}/> }
     </g>
     <Walls/>
@@ -33,5 +37,6 @@ pub view Stage() {
       aim={game.aim}
       bolt={if game.can_bowl { game.market.at_hand()[game.slot] } else { none }}
     />
+    if game.selling is some(sale) { <PriceTag key={sale.customer.id} sale={sale}/> }
   </svg>
 }

@@ -15,6 +15,8 @@ section { display: grid; gap: 0.6rem }
   animation: step-up 0.35s ease-out;
 }
 
+.buying { background: light-dark(#fff0b8, #4a3a20); box-shadow: 0 0 0 3px #f7b90f }
+
 @keyframes step-up { from { opacity: 0; translate: 0 1.5rem } }
 
 .portrait { display: grid; grid-row: 1 / -1; align-self: end }

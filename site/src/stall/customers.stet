@@ -26,22 +26,37 @@ view Card(customer: Customer) {
   seen = game.areas[customer.print]
   expected = game.forecast[customer.print]
 
-  <article class="customer">
+  is_buying = game.selling?.customer == customer
+
+  <article class="customer" class.buying={is_buying}>
     <div class="portrait">
-      <Portrait id={customer.id} print={customer.print} is_pleased={expected >= customer.wants}/>
+      <Portrait
+        id={customer.id}
+        print={customer.print}
+        is_pleased={is_buying or expected >= customer.wants}
+      />
     </div>
     <h3>{game.name_of(customer)} " " <small>{game.prints[customer.print].name()}</small></h3>
-    <Meter customer={customer} seen={seen} expected={expected}/>
-    <p class="figures">
-      <span class="seen"><b>{area_figure(seen)}</b> " of {square_meters(customer.wants)}"</span>
-      if area_figure(expected) != area_figure(seen) {
-        <span class="forecast" class.loss={expected < seen}>
-          "→ {area_figure(expected)}"
-          if expected >= customer.wants { " ✓" }
-        </span>
-      }
-    </p>
+    if is_buying {
+      <Meter customer={customer} seen={customer.wants} expected={customer.wants}/>
+      <p class="figures"><b>"“I'll take it!”"</b></p>
+    } else {
+      <Meter customer={customer} seen={seen} expected={expected}/>
+      <Figures customer={customer} seen={seen} expected={expected}/>
+    }
   </article>
+}
+
+view Figures(customer: Customer, seen: Int, expected: Int) {
+  <p class="figures">
+    <span class="seen"><b>{area_figure(seen)}</b> " of {square_meters(customer.wants)}"</span>
+    if area_figure(expected) != area_figure(seen) {
+      <span class="forecast" class.loss={expected < seen}>
+        "→ {area_figure(expected)}"
+        if expected >= customer.wants { " ✓" }
+      </span>
+    }
+  </p>
 }
 
 // The bar is solid as far as the throw leaves it alone, and striped where it would gain or lose.

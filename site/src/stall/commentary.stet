@@ -1,0 +1,29 @@
+// A line under the floor that says what has just happened.
+import ../game
+import ../rules/market { Sale }
+import ../rules/strip { Strip }
+import ../words { francs, meters }
+
+pub view Commentary() {
+  <p class="commentary" role="status">{latest_news()}</p>
+}
+
+fn latest_news() -> Text {
+  if game.bowl.running { return "" }
+  if not game.has_begun { return game.day.lesson }
+  sales = game.market.sales[game.market.sales.size - game.market.chain..]
+  if not sales.is_empty() { return sales.map(sale => describe_sale(sale)).join(" ") }
+  game.market.pile.layers.last().map(layer => describe_throw(layer.strip)) else ""
+}
+
+fn describe_sale(sale: Sale) -> Text {
+  bonus = if sale.bonus > 0 { ", with a chain bonus of {francs(sale.bonus)}" } else { "" }
+  length = meters(sale.layer.strip.length)
+  "{game.name_of(sale.customer)} bought {length} for {francs(sale.price)}{bonus}."
+}
+
+fn describe_throw(strip: Strip) -> Text {
+  name = game.prints[strip.bolt.print].name()
+  if strip.has_run_out() { return "All {meters(strip.length)} of {name} unrolled." }
+  "A basket stopped the {name} after {meters(strip.length)}."
+}
