@@ -5,6 +5,7 @@ import ./rules/aim { Aim }
 import ./rules/days { Day }
 import ./rules/market { Customer, Sale }
 import ./rules/strip { Strip }
+import ./rules/vector { Vector }
 
 const names: List<Text> = [
   "Afi", "Kafui", "Adjo", "Dédé", "Yawa", "Sika", "Abla", "Mawusi", "Essi", "Ama", "Ayélé", "Akou",
@@ -63,6 +64,7 @@ fn take_aim(wanted: Aim) {
 
 pub fn walk_to(stand: F64) { take_aim(Aim(stand, @aim.angle)) }
 pub fn turn_to(angle: F64) { take_aim(Aim(@aim.stand, angle)) }
+pub fn aim_at(target: Vector) { take_aim(@aim.toward(target)) }
 
 pub action bowl() {
   skip if running

@@ -8,7 +8,7 @@ import ./vector { Vector }
 
 // A day that has a seed always has the same prints.
 pub table Day | title: Str     | seed: Int? | target: Int? | lesson: Str {
-  monday      | "Monday"       | 9          | 60_000       | "Show each customer enough of her print, and she'll buy a strip of it."
+  monday      | "Monday"       | 9          | 60_000       | "Show each customer enough of her print. Press the floor to aim, and let go to bowl. Drag the seller to move her."
   tuesday     | "Tuesday"      | 3          | 108_000      | "A wall folds cloth onto its pale back. A second wall turns it face up again."
   wednesday   | "Wednesday"    | 7          | 118_000      | "A sale uncovers what lay beneath. If that makes another sale, it earns a bonus."
   thursday    | "Thursday"     | 0          | 100_000      | "The porters have left baskets everywhere. Thread the gaps, or use one as a brake."

@@ -5,7 +5,10 @@ import ../rules/floor { Basket, depth, width }
 pub const wall = 18.0
 
 // The depth of the step that the seller stands on, in front of the floor.
-pub const step = 84.0
+const step = 84.0
+
+pub const stage_width = width + wall * 2.0
+pub const stage_height = wall + depth + step
 
 pub view Ground() {
   <pattern id="paving" width="200" height="200" patternUnits="userSpaceOnUse">
@@ -45,7 +48,7 @@ pub view Walls() {
       stroke-width={thickness}
     />
   }
-  <rect x={-wall} y={depth} width={width + wall * 2.0} height={step} fill="#e3c491"/>
+  <rect cursor="ew-resize" x={-wall} y={depth} width={stage_width} height={step} fill="#e3c491"/>
   <path
     d="M{-wall} {-wall}H{width + wall}V{depth + 9.0}H{-wall}ZM0 0V{depth}H{width}V0Z"
     fill="url(#frieze)"

@@ -1,6 +1,9 @@
 svg {
   display: block;
   width: 100%;
+  cursor: crosshair;
+  touch-action: none;
+  user-select: none;
   border-radius: 12px;
   box-shadow: 0 6px 20px rgb(40 20 5 / 0.25);
 }

@@ -5,12 +5,10 @@ import ../rules/floor
 import ./cloth { Cloth }
 import ./guide { Guide }
 import ./seller { Seller }
+import ./pointer
 import ./rolls { Sheen }
 import ./sold { Outline, PriceTag }
-import ./scenery { Baskets, Ground, Walls, step, wall }
-
-const stage_width = floor.width + wall * 2.0
-const stage_height = wall + floor.depth + step
+import ./scenery { Baskets, Ground, Walls, stage_height, stage_width, wall }
 
 pub view Stage() {
   <svg
@@ -18,6 +16,10 @@ pub view Stage() {
     viewBox="{-wall} {-wall} {stage_width} {stage_height}"
     role="img"
     aria-label="The market floor, with {game.market.pile.layers.size.with_noun("strip", "strips")} of cloth"
+    on.pointerdown={pointer.press(event)}
+    on.pointermove={pointer.follow(event)}
+    on.pointerup={pointer.release(event)}
+    on.pointercancel={pointer.cancel()}
   >
     <clipPath id="within-walls"><rect width={floor.width} height={floor.depth}/></clipPath>
     <Sheen/>

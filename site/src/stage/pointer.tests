@@ -1,0 +1,56 @@
+import test_tabs { css, open_tab }
+
+with test_tabs
+
+const stage = css("#stage")
+
+test "pointing aims, and a click bowls" {
+  tab = open_tab("/")
+  tab.point_at(stage, 600.0, 350.0)
+  expect tab.value("Aim") == "45" and tab.count(css(".strip")) == 2
+  tab.pointer_down()
+  tab.pointer_up()
+  expect tab.count(css(".strip")) == 3
+}
+
+test "dragging the seller walks her, and never bowls" {
+  tab = open_tab("/")
+  tab.point_at(stage, 400.0, 640.0)
+  tab.pointer_down()
+  tab.point_at(stage, 200.0, 300.0)
+  tab.pointer_up()
+  expect tab.value("Walk") == "200" and tab.value("Aim") == "0" and tab.count(css(".strip")) == 2
+  tab.point_at(stage, 500.0, 640.0)
+  expect tab.value("Walk") == "200"
+}
+
+test "letting go behind the seller or off the floor calls the throw off" {
+  (x, y) = each((300.0, 640.0), (900.0, 300.0))
+  tab = open_tab("/")
+  tab.point_at(stage, 300.0, 300.0)
+  tab.pointer_down()
+  tab.point_at(stage, x, y)
+  tab.pointer_up()
+  expect tab.count(css(".strip")) == 2
+}
+
+test "a touch that's interrupted throws nothing, and the next one works" {
+  tab = open_tab("/")
+  tab.finger_down(stage, 300.0, 300.0)
+  tab.cancel_touch()
+  expect tab.count(css(".strip")) == 2
+  tab.finger_down(stage, 300.0, 300.0)
+  tab.finger_move(stage, 100.0, 250.0)
+  tab.finger_up()
+  expect tab.value("Aim") == "-45" and tab.count(css(".strip")) == 3
+}
+
+test "a second finger neither aims nor bowls" {
+  tab = open_tab("/")
+  tab.finger_down(stage, 100.0, 250.0)
+  tab.finger_down(stage, 700.0, 250.0, finger: 2)
+  tab.finger_up(finger: 2)
+  expect tab.value("Aim") == "-45" and tab.count(css(".strip")) == 2
+  tab.finger_up()
+  expect tab.count(css(".strip")) == 3
+}
