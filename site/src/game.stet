@@ -1,9 +1,10 @@
 // The day that's being played.
+import extra/undo { History }
 import ./motion
 import ./prints/print
 import ./rules/aim { Aim }
 import ./rules/days { Day }
-import ./rules/market { Customer, Sale }
+import ./rules/market { Customer, Market, Sale }
 import ./rules/strip { Strip }
 import ./rules/vector { Vector }
 
@@ -12,13 +13,15 @@ const names: List<Text> = [
   "Elom",
 ]
 
+const straight_ahead = Aim(400.0, 0.0)
+
 pub var day = Day.monday
 pub var seed = @day.seed else 0
 pub var market = @day.open(@seed)
 
 // Which of the bolts at hand the seller is holding, and where she means to throw it.
 pub var slot = 0
-pub var aim = Aim(400.0, 0.0)
+pub var aim = straight_ahead
 
 // After a throw, no guide is drawn over the fresh cloth until the player aims again.
 var is_aiming = true
@@ -26,9 +29,12 @@ var is_aiming = true
 // The sale that's being shown. It isn't in `market` until its strip has left the floor.
 pub var selling: Sale? = none
 
+data Turn { market: Market, slot: Int, aim: Aim }
+
+var history = History<Turn>.new()
+
 pub live prints = print.generate(@seed)
-live opening = @day.open(@seed)
-pub live has_begun = @market.pile.throws > @opening.pile.throws
+pub live has_begun = @history.can_undo()
 pub live can_bowl = not @market.is_over() and not bowl.running
 
 pub live planned: Strip? = if @can_bowl and @is_aiming {
@@ -70,6 +76,7 @@ pub action bowl() {
   skip if running
 
   if @market.is_over() { return }
+  @history.record(this_turn())
   @market.bowl(@slot, @aim)
   @slot = 0
   @is_aiming = false
@@ -86,4 +93,26 @@ fn make_sales() {
     @selling = none
     @market = after
   }
+}
+
+fn this_turn() -> Turn { Turn { market: @market, slot: @slot, aim: @aim } }
+
+pub fn undo() {
+  var turn = this_turn()
+  if @history.undo(edit turn) { resume(turn) }
+}
+
+pub fn start_over() {
+  @history.clear()
+  resume(Turn { market: @day.open(@seed), slot: 0, aim: straight_ahead })
+}
+
+// Drops any throw or sale that's under way.
+fn resume(turn: Turn) {
+  bowl.stop()
+  motion.halt()
+  @selling = none
+  @market = turn.market
+  @slot = turn.slot
+  take_aim(turn.aim)
 }

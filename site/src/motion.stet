@@ -16,6 +16,8 @@ pub fn length_of(layer: Layer) -> Centimeters {
   }
 }
 
+pub fn halt() { @moving = none }
+
 fn show(layer: Layer, length: F64) {
   @moving = Moving {
     throw: layer.throw,
@@ -31,7 +33,7 @@ pub fn roll_out(take layer: Layer) {
     show(layer, roll.unrolled_after(F64(layer.strip.bolt.length), (now - start) / 1000.0))
   }
 
-  @moving = none
+  halt()
 }
 
 // Rolls a sold strip up again, in its own layer, so that it slides out from under later cloth.
@@ -45,5 +47,5 @@ pub fn reel_in(take layer: Layer) {
     show(layer, length * (1.0 - progress * progress))
   }
 
-  @moving = none
+  halt()
 }

@@ -1,0 +1,17 @@
+import icons { Icon }
+import ../game
+
+pub view Toolbar() {
+  <div class="tools">
+    <Tool label="Take back the throw" disabled={not game.has_begun} on.click={game.undo()}>
+      <Icon name={icons.undo_2}/>
+    </Tool>
+    <Tool label="Start the day over" disabled={not game.has_begun} on.click={game.start_over()}>
+      <Icon name={icons.rotate_ccw}/>
+    </Tool>
+  </div>
+}
+
+view Tool(label: Str, children: view(), ...button) {
+  <button class="ghost icon" aria-label={label} data-tip={label} ...>children()</button>
+}

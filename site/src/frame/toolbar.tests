@@ -1,0 +1,27 @@
+import test_tabs { css, open_tab, wait }
+import ../playing { bowl, settle, strips, take_aim }
+
+with test_tabs
+
+test "a throw can be taken back while it rolls, while it's being sold, or afterward" {
+  tab = open_tab("/")
+  take_aim(tab, 1, 250, 0)
+  before = tab.screen()
+  tab.click("Bowl")
+  wait(each(300ms, 1s, 1900ms, 4s))
+  tab.click("Take back the throw")
+  tab.click(css("h1"))
+  settle(tab)
+  expect tab.screen() == before and strips(tab, "width") == ["600", "600"]
+  expect tab.is_disabled("Take back the throw")
+}
+
+test "starting over brings back the morning's floor, and the day can be played again" {
+  tab = open_tab("/")
+  bowl(tab, 0, 400, 0)
+  bowl(tab, 0, 715, 0)
+  tab.click("Start the day over")
+  expect tab.texts(css(".takings b")) == ["0 F"] and strips(tab, "width") == ["600", "600"]
+  bowl(tab, 0, 400, 0)
+  expect tab.texts(css(".takings b")) == ["12,000 F"]
+}
