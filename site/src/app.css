@@ -7,9 +7,8 @@
 }
 
 header { display: flex; flex-wrap: wrap; gap: 0.5rem 1rem; align-items: center; margin-bottom: 0.6rem }
-h1 { margin-right: auto }
 
-.takings { margin: 0; font-size: 0.8rem; white-space: nowrap }
+.takings { margin: 0 0 0 auto; font-size: 0.8rem; white-space: nowrap }
 .takings b { font-size: 1.3rem; font-variant-numeric: tabular-nums }
 
 main {

@@ -1,5 +1,7 @@
+import widgets/dialog
 import widgets/tooltips
 import ./frame/toolbar { Toolbar }
+import ./frame/week { DayPicker }
 import ./game
 import ./prints/patterns { Patterns }
 import ./stage/stage { Stage }
@@ -9,11 +11,16 @@ import ./stall/customers { Customers }
 import ./words { francs }
 
 view Page() {
-  <div class="page light">
+  <div class="page" class.light={game.day != :night} class.dark={game.day == :night}>
     <Patterns prints={game.prints}/>
     <header>
       <h1>"Unroll the Wax Prints"</h1>
-      <p class="takings">"Takings " <b>{francs(game.market.takings())}</b></p>
+      <DayPicker/>
+      <p class="takings">
+        <span class="wide-only">"Takings "</span>
+        <b>{francs(game.market.takings())}</b>
+        if game.day.target is some(target) { " of {francs(target)}" }
+      </p>
       <Toolbar/>
     </header>
     <main>
@@ -21,6 +28,7 @@ view Page() {
       <div class="floor"><Stage/><Commentary/></div>
       <div class="bolts"><Bolts/></div>
     </main>
+    <dialog.ConfirmDialog/>
     <tooltips.Tooltips/>
   </div>
 }

@@ -16,7 +16,7 @@ const names: List<Text> = [
 const straight_ahead = Aim(400.0, 0.0)
 
 pub var day = Day.monday
-pub var seed = @day.seed else 0
+pub var seed = seed_for(@day)
 pub var market = @day.open(@seed)
 
 // Which of the bolts at hand the seller is holding, and where she means to throw it.
@@ -35,6 +35,7 @@ var history = History<Turn>.new()
 
 pub live prints = print.generate(@seed)
 pub live has_begun = @history.can_undo()
+pub live has_closed = @market.is_over() and not bowl.running
 pub live can_bowl = not @market.is_over() and not bowl.running
 
 pub live planned: Strip? = if @can_bowl and @is_aiming {
@@ -101,6 +102,14 @@ pub fn undo() {
   var turn = this_turn()
   if @history.undo(edit turn) { resume(turn) }
 }
+
+pub fn open(chosen: Day) {
+  @day = chosen
+  @seed = seed_for(chosen)
+  start_over()
+}
+
+fn seed_for(chosen: Day) -> Int { chosen.seed else Random.below(1_000_000) }
 
 pub fn start_over() {
   @history.clear()

@@ -1,6 +1,11 @@
 // Steps and questions that the page's tests share.
 import test_tabs { BrowserTab, css, wait }
 
+pub fn go_to(tab: BrowserTab, day: Str) {
+  tab.click(css(".day-picker"))
+  tab.click(css("[role=option] .title", text: day))
+}
+
 pub fn take_aim(tab: BrowserTab, slot: Int, stand: Int, angle: Int) {
   tab.click(css(".bolt:nth-child({slot + 1})"))
   tab.type("Walk", "{stand}")

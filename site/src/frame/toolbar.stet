@@ -1,12 +1,17 @@
 import icons { Icon }
 import ../game
+import ./week
 
 pub view Toolbar() {
   <div class="tools">
     <Tool label="Take back the throw" disabled={not game.has_begun} on.click={game.undo()}>
       <Icon name={icons.undo_2}/>
     </Tool>
-    <Tool label="Start the day over" disabled={not game.has_begun} on.click={game.start_over()}>
+    <Tool
+      label="Start the day over"
+      disabled={not game.has_begun}
+      on.click={week.ask_to_start_over()}
+    >
       <Icon name={icons.rotate_ccw}/>
     </Tool>
   </div>

@@ -21,6 +21,7 @@ test "starting over brings back the morning's floor, and the day can be played a
   bowl(tab, 0, 400, 0)
   bowl(tab, 0, 715, 0)
   tab.click("Start the day over")
+  tab.click("Start over")
   expect tab.texts(css(".takings b")) == ["0 F"] and strips(tab, "width") == ["600", "600"]
   bowl(tab, 0, 400, 0)
   expect tab.texts(css(".takings b")) == ["12,000 F"]

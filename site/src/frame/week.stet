@@ -1,0 +1,38 @@
+// Moving between the days of the market week.
+import widgets/dialog
+import widgets/menus
+import ../game
+import ../rules/days { Day }
+
+pub view DayPicker() {
+  <menus.Select class="day-picker" aria-label="Day">
+    view label() { {game.day.title} }
+    for day in Day.all {
+      <menus.Option selected={day == game.day} on.click={ask_to_open(day)}>
+        <span class="title">{day.title}</span>
+      </menus.Option>
+    }
+  </menus.Select>
+}
+
+action ask_to_open(day: Day) {
+  skip if running
+
+  if day != game.day and await may_clear_floor("Go to {day.title}") { game.open(day) }
+}
+
+pub action ask_to_start_over() {
+  skip if running
+
+  if await may_clear_floor("Start over") { game.start_over() }
+}
+
+fn may_clear_floor(take accept: Text) -> Bool {
+  if not game.has_begun or game.has_closed { return true }
+  await dialog.confirm(
+    "Pack up the stall?",
+    detail: "The throws that you've made today will be lost.",
+    accept: accept,
+    decline: "Keep playing",
+  )
+}

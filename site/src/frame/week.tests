@@ -1,0 +1,39 @@
+import test_tabs { css, open_tab }
+import ../playing { bowl, go_to, settle }
+
+with test_tabs
+
+test "another day brings its own floor, prints and target" {
+  tab = open_tab("/")
+  go_to(tab, "Thursday")
+  expect tab.count(css(".basket")) == 6 and tab.count(css(".strip")) == 0
+  expect tab.texts(css(".customer small")) == ["Emerald Swallows", "Violet Fish", "Scarlet Cowries"]
+  expect tab.texts(css(".takings")) == ["Takings 0 F of 100,000 F"]
+}
+
+test "a day that's under way isn't lost by accident" {
+  tab = open_tab("/")
+  bowl(tab, 0, 400, 0)
+  go_to(tab, "Monday")
+  go_to(tab, "Tuesday")
+  tab.click("Keep playing")
+  expect tab.texts(css(".takings")) == ["Takings 12,000 F of 60,000 F"]
+}
+
+test "a throw doesn't follow the player into another day" {
+  tab = open_tab("/")
+  tab.click("Bowl")
+  go_to(tab, "Tuesday")
+  tab.click("Go to Tuesday")
+  settle(tab)
+  expect tab.count(css(".strip")) == 0 and tab.texts(css(".takings b")) == ["0 F"]
+}
+
+test "the night market is dealt afresh on each visit" {
+  tab = open_tab("/")
+  go_to(tab, "Night market")
+  first_night = tab.screen()
+  go_to(tab, "Monday")
+  go_to(tab, "Night market")
+  expect tab.screen() != first_night and tab.texts(css(".takings")) == ["Takings 0 F"]
+}
