@@ -1,5 +1,6 @@
 import widgets/dialog
 import widgets/tooltips
+import ./frame/closing { Closing }
 import ./frame/toolbar { Toolbar }
 import ./frame/week { DayPicker }
 import ./game
@@ -25,7 +26,10 @@ view Page() {
     </header>
     <main>
       <div class="customers"><Customers/></div>
-      <div class="floor"><Stage/><Commentary/></div>
+      <div class="floor">
+        <Stage/>
+        if game.has_closed { <Closing/> } else { <Commentary/> }
+      </div>
       <div class="bolts"><Bolts/></div>
     </main>
     <dialog.ConfirmDialog/>

@@ -2,6 +2,7 @@
 import extra/undo { History }
 import ./motion
 import ./prints/print
+import ./records
 import ./rules/aim { Aim }
 import ./rules/days { Day }
 import ./rules/market { Customer, Market, Sale }
@@ -15,7 +16,7 @@ const names: List<Text> = [
 
 const straight_ahead = Aim(400.0, 0.0)
 
-pub var day = Day.monday
+pub var day = records.first_unfinished()
 pub var seed = seed_for(@day)
 pub var market = @day.open(@seed)
 
@@ -83,6 +84,7 @@ pub action bowl() {
   @is_aiming = false
   await motion.roll_out(@market.pile.layers.last() else panic("a strip has just been laid"))
   await make_sales()
+  if @market.is_over() { records.enter(@day, @market) }
 }
 
 fn make_sales() {

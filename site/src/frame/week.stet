@@ -2,7 +2,10 @@
 import widgets/dialog
 import widgets/menus
 import ../game
+import ../records
 import ../rules/days { Day }
+import ../words { francs }
+import ./stars { Stars }
 
 pub view DayPicker() {
   <menus.Select class="day-picker" aria-label="Day">
@@ -10,9 +13,20 @@ pub view DayPicker() {
     for day in Day.all {
       <menus.Option selected={day == game.day} on.click={ask_to_open(day)}>
         <span class="title">{day.title}</span>
+        <Best day={day}/>
       </menus.Option>
     }
   </menus.Select>
+}
+
+view Best(day: Day) {
+  best = records.best(day)
+
+  if day.target is not none {
+    <Stars count={best?.stars else 0}/>
+  } else if best is some(record) {
+    <small>{francs(record.takings)}</small>
+  }
 }
 
 action ask_to_open(day: Day) {

@@ -1,0 +1,17 @@
+.closed { min-height: 3rem; margin: 0.6rem 0 0; font-size: 1rem; text-align: center }
+
+.closing { display: grid; gap: 0.7rem; text-align: center }
+.closing h2 { margin: 0; font: 700 1.4rem var(--font-heading) }
+.rating { display: grid; justify-content: center; font-size: 3.2rem }
+.remark { margin: 0 }
+
+.buyers { display: flex; flex-wrap: wrap; justify-content: center }
+.buyers div { display: grid; flex: 1 0 2.6rem; max-width: 5.5rem }
+.buyers:has(> :nth-child(7)) div { max-width: 2.9rem }
+
+dl { display: grid; grid-template-columns: 1fr auto; gap: 0.3rem 0; margin: 0.3rem 0; font-size: 1rem }
+dt { text-align: left }
+dd { margin: 0; text-align: right; font-variant-numeric: tabular-nums }
+.total { padding-top: 0.4rem; border-top: 2px solid var(--rule); color: inherit; font-size: 1.2rem; font-weight: 700 }
+
+.choices { justify-content: center }

@@ -1,0 +1,61 @@
+import test_tabs { BrowserTab, css, open_tab }
+import ../playing { bowl, go_to }
+
+with test_tabs
+
+fn win_monday(tab: BrowserTab) {
+  throws = [(1, 350, -60), (1, 450, 30), (2, 50, 18), (0, 350, 30), (0, 350, 12)]
+  for (slot, stand, angle) in throws { bowl(tab, slot, stand, angle) }
+}
+
+// Makes one sale, and then wastes the other six bolts on a basket.
+fn lose_monday(tab: BrowserTab) {
+  bowl(tab, 0, 400, 0)
+  for _ in 0..6 { bowl(tab, 0, 715, 0) }
+}
+
+test "a day that's won is added up, and leads on to the next" {
+  tab = open_tab("/")
+  win_monday(tab)
+
+  // Strips of 6, 6, 7 and 6 m were sold, two of them on one throw, and two bolts are left.
+  expect tab.texts(css(".closing dd"))
+    == ["50,000 F", "5,000 F", "10,000 F", "65,000 F", "65,000 F"]
+  expect tab.name_of(css(".rating .stars")) == "3 of 3 stars"
+  expect tab.is_visible("You served 4 of 4 customers") and tab.count(css(".buyers svg")) == 4
+  tab.click("On to Tuesday")
+  expect tab.texts(css(".takings")) == ["Takings 0 F of 108,000 F"]
+}
+
+test "a day ends when the bolts run out, and its last throw can be taken back" {
+  tab = open_tab("/")
+  lose_monday(tab)
+  expect tab.is_visible("You served 1 of 4 customers")
+  expect tab.name_of(css(".rating .stars")) == "0 of 3 stars"
+  tab.press("escape")
+  expect tab.count(css(".closing")) == 0 and tab.is_disabled("Bowl")
+  tab.click("See the results")
+  tab.click("Take back a throw")
+  expect tab.texts(css(".bolt")) == ["5 m"] and tab.is_enabled("Bowl")
+}
+
+test "the best result outlasts a reload and a worse day" {
+  tab = open_tab("/")
+  win_monday(tab)
+  tab.reload()
+  expect tab.texts(css(".day-picker")) == ["Tuesday"]
+  go_to(tab, "Monday")
+  lose_monday(tab)
+  expect tab.texts(css(".closing dd")) == ["12,000 F", "0 F", "0 F", "12,000 F", "65,000 F"]
+  tab.click("Play again")
+  tab.click(css(".day-picker"))
+  expect tab.name_of(css("[role=option]:nth-child(1) .stars")) == "3 of 3 stars"
+  expect tab.count(css("[role=option] .earned")) == 3
+}
+
+test "records that can't be read are ignored" {
+  tab = open_tab("/")
+  tab.store(:local, "wax-prints.records", "[nonsense")
+  tab.reload()
+  expect tab.texts(css(".day-picker")) == ["Monday"]
+}
