@@ -1,5 +1,6 @@
 // The day that's being played.
 import extra/undo { History }
+import ./hint
 import ./motion
 import ./prints/print
 import ./records
@@ -65,19 +66,20 @@ pub fn pick_up(wanted: Int) {
   @is_aiming = true
 }
 
-fn take_aim(wanted: Aim) {
+pub fn take_aim(wanted: Aim) {
   @aim = wanted
   @is_aiming = true
 }
 
 pub fn walk_to(stand: F64) { take_aim(Aim(stand, @aim.angle)) }
 pub fn turn_to(angle: F64) { take_aim(Aim(@aim.stand, angle)) }
-pub fn aim_at(target: Vector) { take_aim(@aim.toward(target)) }
+pub fn aim_at(target: Vector) { take_aim(hint.attract(@aim.toward(target))) }
 
 pub action bowl() {
   skip if running
 
   if @market.is_over() { return }
+  hint.forget()
   @history.record(this_turn())
   @market.bowl(@slot, @aim)
   @slot = 0
@@ -122,6 +124,7 @@ pub fn start_over() {
 fn resume(turn: Turn) {
   bowl.stop()
   motion.halt()
+  hint.forget()
   @selling = none
   @market = turn.market
   @slot = turn.slot

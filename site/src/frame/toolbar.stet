@@ -1,9 +1,13 @@
 import icons { Icon }
 import ../game
+import ../hint
 import ./week
 
 pub view Toolbar() {
   <div class="tools">
+    <Tool label="Ask Nana Benz" aria-disabled={not game.can_bowl} on.click={hint.ask()}>
+      <Icon name={icons.lightbulb}/>
+    </Tool>
     <Tool label="Take back the throw" disabled={not game.has_begun} on.click={game.undo()}>
       <Icon name={icons.undo_2}/>
     </Tool>

@@ -1,3 +1,4 @@
+import ../rules/aim { Aim }
 import ../rules/course { cloth_width, half_width }
 import ../rules/strip { Strip }
 import ./cloth { InPanel }
@@ -16,4 +17,12 @@ pub view Guide(strip: Strip) {
       </InPanel>
     }
   </g>
+}
+
+pub view Arrow(aim: Aim) {
+  <path
+    class="suggestion"
+    d="M-5 -30V-170H-17L0 -205L17 -170H5V-30Z"
+    transform="translate({aim.start().x} {aim.start().y}) rotate({aim.angle})"
+  />
 }

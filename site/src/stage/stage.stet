@@ -1,9 +1,10 @@
 // The market floor, seen from above. One unit of the drawing is a centimeter.
 import ../game
+import ../hint
 import ../motion
 import ../rules/floor
 import ./cloth { Cloth }
-import ./guide { Guide }
+import ./guide { Arrow, Guide }
 import ./seller { Seller }
 import ./pointer
 import ./rolls { Sheen }
@@ -32,6 +33,7 @@ pub view Stage() {
         <Outline strip={sale.layer.strip} length={motion.length_of(sale.layer)}/>
       }
       if game.planned is some(planned) { <Guide strip={planned}/> }
+      if hint.suggestion is some(throw) { <Arrow aim={throw.aim}/> }
     </g>
     <Walls/>
     <Baskets baskets={game.market.baskets}/>

@@ -1,7 +1,8 @@
 // A line under the floor that says what has just happened.
 import ../game
+import ../hint
 import ../rules/market { Sale }
-import ../rules/strip { Strip }
+import ../rules/strip { Bolt, Strip }
 import ../words { francs, meters }
 
 pub view Commentary() {
@@ -10,10 +11,17 @@ pub view Commentary() {
 
 fn latest_news() -> Text {
   if game.bowl.running { return "" }
+  if hint.ask.running { return "Nana Benz is looking over your floor…" }
+  if hint.suggestion is some(throw) { return describe_advice(game.market.at_hand()[throw.slot]) }
   if not game.has_begun { return game.day.lesson }
   sales = game.market.sales[game.market.sales.size - game.market.chain..]
   if not sales.is_empty() { return sales.map(sale => describe_sale(sale)).join(" ") }
   game.market.pile.layers.last().map(layer => describe_throw(layer.strip)) else ""
+}
+
+fn describe_advice(bolt: Bolt) -> Text {
+  name = game.prints[bolt.print].name()
+  "Nana Benz says, “Send the {meters(bolt.length)} of {name} along my arrow.”"
 }
 
 fn describe_sale(sale: Sale) -> Text {
