@@ -1,6 +1,8 @@
 import widgets/dialog
 import widgets/tooltips
 import ./frame/closing { Closing }
+import ./frame/help { Help }
+import ./frame/keys
 import ./frame/toolbar { Toolbar }
 import ./frame/week { DayPicker }
 import ./game
@@ -12,7 +14,12 @@ import ./stall/customers { Customers }
 import ./words { francs }
 
 view Page() {
-  <div class="page" class.light={game.day != :night} class.dark={game.day == :night}>
+  <div
+    class="page"
+    class.light={game.day != :night}
+    class.dark={game.day == :night}
+    on.keydown={keys.press(event)}
+  >
     <Patterns prints={game.prints}/>
     <header>
       <h1>"Unroll the Wax Prints"</h1>
@@ -32,6 +39,7 @@ view Page() {
       </div>
       <div class="bolts"><Bolts/></div>
     </main>
+    <Help/>
     <dialog.ConfirmDialog/>
     <tooltips.Tooltips/>
   </div>

@@ -1,6 +1,7 @@
 import icons { Icon }
 import ../game
 import ../hint
+import ./help
 import ./week
 
 pub view Toolbar() {
@@ -18,6 +19,7 @@ pub view Toolbar() {
     >
       <Icon name={icons.rotate_ccw}/>
     </Tool>
+    <Tool label="How to play" on.click={help.open()}><Icon name={icons.circle_help}/></Tool>
   </div>
 }
 

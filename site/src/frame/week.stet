@@ -33,6 +33,10 @@ action ask_to_open(day: Day) {
   skip if running
 
   if day != game.day and await may_clear_floor("Go to {day.title}") { game.open(day) }
+
+  // Otherwise the arrow keys would open the list again, instead of aiming.
+  await next_draw()
+  Window.focus("stage")
 }
 
 pub action ask_to_start_over() {

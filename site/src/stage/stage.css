@@ -1,6 +1,7 @@
 svg {
   display: block;
   width: 100%;
+  outline: none;
   cursor: crosshair;
   touch-action: none;
   user-select: none;

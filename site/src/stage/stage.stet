@@ -16,6 +16,7 @@ pub view Stage() {
     id="stage"
     viewBox="{-wall} {-wall} {stage_width} {stage_height}"
     role="img"
+    tabindex="-1"
     aria-label="The market floor, with {game.market.pile.layers.size.with_noun("strip", "strips")} of cloth"
     on.pointerdown={pointer.press(event)}
     on.pointermove={pointer.follow(event)}

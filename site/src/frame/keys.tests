@@ -1,0 +1,40 @@
+import test_tabs { css, open_tab }
+import ../playing { go_to, settle, strips }
+
+with test_tabs
+
+test "a throw can be made and taken back with keys alone, straight after choosing a day" {
+  tab = open_tab("/")
+  go_to(tab, "Tuesday")
+  for key in ["3", "left", "left", "left", "right", "d", "d", "a", "up"] { tab.press(key) }
+
+  expect tab.value("Aim") == "-3" and tab.value("Walk") == "415"
+  expect strips(tab, "fill") == ["url(#face-2)"]
+  tab.press("z")
+  expect strips(tab, "fill") == []
+}
+
+test "holding the key down bowls only once" {
+  tab = open_tab("/")
+  tab.key_down("up")
+  settle(tab)
+  tab.key_repeat("up")
+  expect tab.count(css("[aria-label='Next up'] li")) == 3
+}
+
+test "Escape calls off a press" {
+  tab = open_tab("/")
+  tab.point_at(css("#stage"), 300.0, 300.0)
+  tab.pointer_down()
+  tab.press("escape")
+  tab.pointer_up()
+  expect tab.count(css(".strip")) == 2
+}
+
+test "keys don't reach the game while the help is open" {
+  tab = open_tab("/")
+  tab.press("?")
+  tab.press("up")
+  tab.click("Back to the stall")
+  expect tab.count(css(".strip")) == 2
+}
