@@ -1,5 +1,6 @@
 // The day that's being played.
 import extra/undo { History }
+import ./balafon
 import ./hint
 import ./motion
 import ./prints/print
@@ -93,6 +94,7 @@ fn make_sales() {
   var after = copy @market
   while after.sell() is some(sale) {
     @selling = sale
+    balafon.ring_sale(@market.chain)
     await sleep(700ms)
     await motion.reel_in(sale.layer)
     @selling = none

@@ -1,4 +1,5 @@
 // The strip that's on the move. The rules have already settled where it ends up.
+import ./balafon
 import ./rules/pile { Layer }
 import ./rules/roll
 import ./rules/strip { Centimeters }
@@ -27,12 +28,16 @@ fn show(layer: Layer, length: F64) {
 
 pub fn roll_out(take layer: Layer) {
   show(layer, 0.0)
+  balafon.shove()
   start = await Window.next_frame()
   while length_of(layer) < layer.strip.length {
     now = await Window.next_frame()
+    meters = length_of(layer) / 100
     show(layer, roll.unrolled_after(F64(layer.strip.bolt.length), (now - start) / 1000.0))
+    if length_of(layer) / 100 > meters { balafon.mark_meter(meters) }
   }
 
+  if not layer.strip.has_run_out() { balafon.thud() }
   halt()
 }
 

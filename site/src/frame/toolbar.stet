@@ -1,4 +1,5 @@
 import icons { Icon }
+import ../balafon
 import ../game
 import ../hint
 import ./help
@@ -18,6 +19,12 @@ pub view Toolbar() {
       on.click={week.ask_to_start_over()}
     >
       <Icon name={icons.rotate_ccw}/>
+    </Tool>
+    <Tool
+      label={if balafon.is_on { "Turn the sound off" } else { "Turn the sound on" }}
+      on.click={balafon.toggle()}
+    >
+      <Icon name={if balafon.is_on { icons.volume_2 } else { icons.volume_x }}/>
     </Tool>
     <Tool label="How to play" on.click={help.open()}><Icon name={icons.circle_help}/></Tool>
   </div>
