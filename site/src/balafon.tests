@@ -1,4 +1,5 @@
-import test_tabs { open_tab }
+import test_tabs { css, open_tab }
+import ./playing { bowl }
 
 test "sound that's turned off stays off" with test_tabs {
   tab = open_tab("/")
@@ -6,4 +7,11 @@ test "sound that's turned off stays off" with test_tabs {
   tab.reload()
   tab.click("Turn the sound on")
   expect tab.is_visible("Turn the sound off")
+}
+
+test "a thud and a sale both play out with the sound on" with test_tabs {
+  tab = open_tab("/")
+  bowl(tab, 1, 715, 0)
+  bowl(tab, 0, 400, 0)
+  expect tab.texts(css(".takings b")) == ["12,000 F"]
 }

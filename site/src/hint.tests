@@ -1,11 +1,11 @@
-import test_tabs { css, open_tab, wait }
-import ./playing { settle }
+import test_tabs { css, wait }
+import ./playing { open_stall, settle }
 
 with test_tabs
 
 test "following Nana Benz serves everybody on Monday" {
   set_time_limit(120s)
-  tab = open_tab("/")
+  tab = open_stall()
   while tab.count(css(".closing")) == 0 {
     tab.click("Ask Nana Benz")
     wait(1s)
@@ -19,7 +19,7 @@ test "following Nana Benz serves everybody on Monday" {
 }
 
 test "advice that would arrive after a throw is dropped" {
-  tab = open_tab("/")
+  tab = open_stall()
   tab.click("Ask Nana Benz")
   tab.click("Bowl")
   settle(tab)
@@ -27,7 +27,7 @@ test "advice that would arrive after a throw is dropped" {
 }
 
 test "a pointer that's near her arrow takes her exact aim" {
-  tab = open_tab("/")
+  tab = open_stall()
   tab.click("Ask Nana Benz")
   wait(1s)
   angle = tab.value("Aim")

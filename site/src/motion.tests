@@ -1,5 +1,5 @@
-import test_tabs { BrowserTab, becomes_true, css, open_tab, wait }
-import ./playing { bowl, settle, strips, take_aim }
+import test_tabs { BrowserTab, becomes_true, css, wait }
+import ./playing { bowl, open_stall, settle, strips, take_aim }
 
 with test_tabs
 
@@ -8,7 +8,7 @@ fn width_of(tab: BrowserTab, selector: Str) -> F64 {
 }
 
 test "a rolling bolt thins, and its customer counts only what has unrolled so far" {
-  tab = open_tab("/")
+  tab = open_stall()
   take_aim(tab, 1, 400, 0)
   tab.click("Bowl")
   wait(200ms)
@@ -20,14 +20,14 @@ test "a rolling bolt thins, and its customer counts only what has unrolled so fa
 }
 
 test "a roll is left at a basket, but not where the cloth ran out" {
-  tab = open_tab("/")
+  tab = open_stall()
   expect tab.count(css(".strip .roll")) == 0
   bowl(tab, 0, 715, 0)
   expect tab.count(css(".strip .roll")) == 1
 }
 
 test "a second press while the bolt rolls throws nothing" {
-  tab = open_tab("/")
+  tab = open_stall()
   take_aim(tab, 0, 715, 0)
   tab.double_click("Bowl")
   settle(tab)
@@ -35,7 +35,7 @@ test "a second press while the bolt rolls throws nothing" {
 }
 
 test "a sold strip is rolled up from under later cloth, and is paid for once it's gone" {
-  tab = open_tab("/")
+  tab = open_stall()
   take_aim(tab, 1, 250, 0)
   tab.click("Bowl")
   expect becomes_true(2s, () => tab.texts(css(".price-tag text")) == ["+12,000 F"])

@@ -1,5 +1,12 @@
 // Steps and questions that the page's tests share.
-import test_tabs { BrowserTab, css, wait }
+import test_tabs { BrowserTab, css, open_tab, wait }
+
+// A test that makes a sound has to run in Chromium, which is slower.
+pub fn open_stall() -> BrowserTab {
+  tab = open_tab("/")
+  tab.store(:local, "wax-prints.muted", "true")
+  tab
+}
 
 pub fn go_to(tab: BrowserTab, day: Str) {
   tab.click(css(".day-picker"))

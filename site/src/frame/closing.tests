@@ -1,5 +1,5 @@
-import test_tabs { BrowserTab, css, open_tab }
-import ../playing { bowl, go_to }
+import test_tabs { BrowserTab, css }
+import ../playing { bowl, go_to, open_stall }
 
 with test_tabs
 
@@ -15,7 +15,7 @@ fn lose_monday(tab: BrowserTab) {
 }
 
 test "a day that's won is added up, and leads on to the next" {
-  tab = open_tab("/")
+  tab = open_stall()
   win_monday(tab)
 
   // Strips of 6, 6, 7 and 6 m were sold, two of them on one throw, and two bolts are left.
@@ -28,7 +28,7 @@ test "a day that's won is added up, and leads on to the next" {
 }
 
 test "a day ends when the bolts run out, and its last throw can be taken back" {
-  tab = open_tab("/")
+  tab = open_stall()
   lose_monday(tab)
   expect tab.is_visible("You served 1 of 4 customers")
   expect tab.name_of(css(".rating .stars")) == "0 of 3 stars"
@@ -40,7 +40,7 @@ test "a day ends when the bolts run out, and its last throw can be taken back" {
 }
 
 test "the best result outlasts a reload and a worse day" {
-  tab = open_tab("/")
+  tab = open_stall()
   win_monday(tab)
   tab.reload()
   expect tab.texts(css(".day-picker")) == ["Tuesday"]
@@ -54,7 +54,7 @@ test "the best result outlasts a reload and a worse day" {
 }
 
 test "records that can't be read are ignored" {
-  tab = open_tab("/")
+  tab = open_stall()
   tab.store(:local, "wax-prints.records", "[nonsense")
   tab.reload()
   expect tab.texts(css(".day-picker")) == ["Monday"]

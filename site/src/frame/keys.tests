@@ -1,10 +1,10 @@
-import test_tabs { css, open_tab }
-import ../playing { go_to, settle, strips }
+import test_tabs { css }
+import ../playing { go_to, open_stall, settle, strips }
 
 with test_tabs
 
 test "a throw can be made and taken back with keys alone, straight after choosing a day" {
-  tab = open_tab("/")
+  tab = open_stall()
   go_to(tab, "Tuesday")
   for key in ["3", "left", "left", "left", "right", "d", "d", "a", "up"] { tab.press(key) }
 
@@ -15,7 +15,7 @@ test "a throw can be made and taken back with keys alone, straight after choosin
 }
 
 test "holding the key down bowls only once" {
-  tab = open_tab("/")
+  tab = open_stall()
   tab.key_down("up")
   settle(tab)
   tab.key_repeat("up")
@@ -23,7 +23,7 @@ test "holding the key down bowls only once" {
 }
 
 test "Escape calls off a press" {
-  tab = open_tab("/")
+  tab = open_stall()
   tab.point_at(css("#stage"), 300.0, 300.0)
   tab.pointer_down()
   tab.press("escape")
@@ -32,7 +32,7 @@ test "Escape calls off a press" {
 }
 
 test "keys don't reach the game while the help is open" {
-  tab = open_tab("/")
+  tab = open_stall()
   tab.press("?")
   tab.press("up")
   tab.click("Back to the stall")

@@ -1,10 +1,10 @@
-import test_tabs { css, open_tab, wait }
-import ../playing { bowl, settle, strips, take_aim }
+import test_tabs { css, wait }
+import ../playing { bowl, open_stall, settle, strips, take_aim }
 
 with test_tabs
 
 test "a throw can be taken back while it rolls, while it's being sold, or afterward" {
-  tab = open_tab("/")
+  tab = open_stall()
   take_aim(tab, 1, 250, 0)
   before = tab.screen()
   tab.click("Bowl")
@@ -17,7 +17,7 @@ test "a throw can be taken back while it rolls, while it's being sold, or afterw
 }
 
 test "starting over brings back the morning's floor, and the day can be played again" {
-  tab = open_tab("/")
+  tab = open_stall()
   bowl(tab, 0, 400, 0)
   bowl(tab, 0, 715, 0)
   tab.click("Start the day over")

@@ -1,10 +1,10 @@
-import test_tabs { css, open_tab }
-import ../playing { bowl, go_to, settle }
+import test_tabs { css }
+import ../playing { bowl, go_to, open_stall, settle }
 
 with test_tabs
 
 test "another day brings its own floor, prints and target" {
-  tab = open_tab("/")
+  tab = open_stall()
   go_to(tab, "Thursday")
   expect tab.count(css(".basket")) == 6 and tab.count(css(".strip")) == 0
   expect tab.texts(css(".customer small")) == ["Emerald Swallows", "Violet Fish", "Scarlet Cowries"]
@@ -12,7 +12,7 @@ test "another day brings its own floor, prints and target" {
 }
 
 test "a day that's under way isn't lost by accident" {
-  tab = open_tab("/")
+  tab = open_stall()
   bowl(tab, 0, 400, 0)
   go_to(tab, "Monday")
   go_to(tab, "Tuesday")
@@ -21,7 +21,7 @@ test "a day that's under way isn't lost by accident" {
 }
 
 test "a throw doesn't follow the player into another day" {
-  tab = open_tab("/")
+  tab = open_stall()
   tab.click("Bowl")
   go_to(tab, "Tuesday")
   tab.click("Go to Tuesday")
@@ -30,7 +30,7 @@ test "a throw doesn't follow the player into another day" {
 }
 
 test "the night market is dealt afresh on each visit" {
-  tab = open_tab("/")
+  tab = open_stall()
   go_to(tab, "Night market")
   first_night = tab.screen()
   go_to(tab, "Monday")

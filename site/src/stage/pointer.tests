@@ -1,11 +1,12 @@
-import test_tabs { css, open_tab }
+import test_tabs { css }
+import ../playing { open_stall }
 
 with test_tabs
 
 const stage = css("#stage")
 
 test "pointing aims, and a click bowls" {
-  tab = open_tab("/")
+  tab = open_stall()
   tab.point_at(stage, 600.0, 350.0)
   expect tab.value("Aim") == "45" and tab.count(css(".strip")) == 2
   tab.pointer_down()
@@ -14,7 +15,7 @@ test "pointing aims, and a click bowls" {
 }
 
 test "dragging the seller walks her, and never bowls" {
-  tab = open_tab("/")
+  tab = open_stall()
   tab.point_at(stage, 400.0, 640.0)
   tab.pointer_down()
   tab.point_at(stage, 200.0, 300.0)
@@ -26,7 +27,7 @@ test "dragging the seller walks her, and never bowls" {
 
 test "letting go behind the seller or off the floor calls the throw off" {
   (x, y) = each((300.0, 640.0), (900.0, 300.0))
-  tab = open_tab("/")
+  tab = open_stall()
   tab.point_at(stage, 300.0, 300.0)
   tab.pointer_down()
   tab.point_at(stage, x, y)
@@ -35,7 +36,7 @@ test "letting go behind the seller or off the floor calls the throw off" {
 }
 
 test "a touch that's interrupted throws nothing, and the next one works" {
-  tab = open_tab("/")
+  tab = open_stall()
   tab.finger_down(stage, 300.0, 300.0)
   tab.cancel_touch()
   expect tab.count(css(".strip")) == 2
@@ -46,7 +47,7 @@ test "a touch that's interrupted throws nothing, and the next one works" {
 }
 
 test "a second finger neither aims nor bowls" {
-  tab = open_tab("/")
+  tab = open_stall()
   tab.finger_down(stage, 100.0, 250.0)
   tab.finger_down(stage, 700.0, 250.0, finger: 2)
   tab.finger_up(finger: 2)

@@ -1,10 +1,10 @@
-import test_tabs { css, open_tab }
-import ../playing { bowl, settle, strips, take_aim }
+import test_tabs { css }
+import ../playing { bowl, open_stall, settle, strips, take_aim }
 
 with test_tabs
 
 test "the bolt that's picked is thrown on top, and the next one comes to hand" {
-  tab = open_tab("/")
+  tab = open_stall()
   expect tab.texts(css(".bolt")) == ["6 m", "5 m", "6 m"]
   expect tab.texts(css("[aria-label='Next up'] li")) == ["5 m", "7 m", "6 m", "5 m"]
   bowl(tab, 2, 715, 0)
@@ -15,7 +15,7 @@ test "the bolt that's picked is thrown on top, and the next one comes to hand" {
 }
 
 test "cloth is drawn from where she stands, and folds back from the far wall" {
-  tab = open_tab("/")
+  tab = open_stall()
   bowl(tab, 2, 500, 0)
 
   // The older indigo strip has been sold, which leaves this one second from the floor.
@@ -26,7 +26,7 @@ test "cloth is drawn from where she stands, and folds back from the far wall" {
 }
 
 test "the guide and the cloth both stop at a basket" {
-  tab = open_tab("/")
+  tab = open_stall()
 
   // The bolt starts 550 cm from the far wall, and the basket's near edge is 330 + 40 cm from it.
   take_aim(tab, 0, 715, 0)

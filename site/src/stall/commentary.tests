@@ -1,8 +1,8 @@
-import test_tabs { css, open_tab }
-import ../playing { bowl }
+import test_tabs { css }
+import ../playing { bowl, open_stall }
 
 test "it gives the day's lesson, and then says how each throw ended" with test_tabs {
-  tab = open_tab("/")
+  tab = open_stall()
   expect tab.has_text(css(".commentary"), "Show each customer enough of her print")
   bowl(tab, 1, 715, 0)
   expect tab.texts(css(".commentary")) == ["A basket stopped the Scarlet Fish after 1.8 m."]
