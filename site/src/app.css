@@ -1,9 +1,10 @@
 /* The floor is as wide as it can be while all of it fits in the window's height. */
 .page {
-  --floor-width: max(26rem, (100dvh - 8.75rem) * 1.19);
+  --floor-width: max(32rem, (100dvh - 9rem) * 1.19);
+  --bunting-height: 1.3rem;
   max-width: calc(var(--floor-width) + 26rem);
   margin: auto;
-  padding: 0.75rem 1rem;
+  padding: calc(var(--bunting-height) + 0.5rem) 1rem 0.5rem;
 }
 
 header { display: flex; flex-wrap: wrap; gap: 0.5rem 1rem; align-items: center; margin-bottom: 0.6rem }
@@ -22,7 +23,9 @@ main {
 .bolts { grid-area: bolts }
 
 @media (max-width: 52rem) {
-  .page { max-width: var(--floor-width); padding: 0.6rem }
-  h1 { font-size: 1.15rem }
+  .page { --bunting-height: 0.7rem; max-width: max(26rem, 62dvh); padding: 0.8rem 0.6rem 0.5rem }
+  header { display: grid; grid-template: ". toolbar" / 1fr auto; gap: 0.1rem 0 }
+  h1 { font-size: 1rem }
+  .toolbar { grid-area: toolbar; justify-self: end }
   main { grid-template: "customers" "floor" "bolts" / minmax(0, 1fr) }
 }

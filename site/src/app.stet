@@ -1,5 +1,6 @@
 import widgets/dialog
 import widgets/tooltips
+import ./frame/bunting { Bunting }
 import ./frame/closing { Closing }
 import ./frame/help { Help }
 import ./frame/keys
@@ -21,6 +22,7 @@ view Page() {
     on.keydown={keys.press(event)}
   >
     <Patterns prints={game.prints}/>
+    <Bunting/>
     <header>
       <h1>"Unroll the Wax Prints"</h1>
       <DayPicker/>
@@ -29,7 +31,7 @@ view Page() {
         <b>{francs(game.market.takings())}</b>
         if game.day.target is some(target) { " of {francs(target)}" }
       </p>
-      <Toolbar/>
+      <div class="toolbar"><Toolbar/></div>
     </header>
     <main>
       <div class="customers"><Customers/></div>

@@ -10,7 +10,7 @@
 .buyers:has(> :nth-child(7)) div { max-width: 2.9rem }
 
 dl { display: grid; grid-template-columns: 1fr auto; gap: 0.3rem 0; margin: 0.3rem 0; font-size: 1rem }
-dt { text-align: left }
+dt { font-size: inherit; text-align: left }
 dd { margin: 0; text-align: right; font-variant-numeric: tabular-nums }
 .total { padding-top: 0.4rem; border-top: 2px solid var(--rule); color: inherit; font-size: 1.2rem; font-weight: 700 }
 

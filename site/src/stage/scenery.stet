@@ -12,15 +12,29 @@ pub const stage_height = wall + depth + step
 
 pub view Ground() {
   <pattern id="paving" width="200" height="200" patternUnits="userSpaceOnUse">
-    <rect width="200" height="200" fill="#8c5a3c"/>
-    <path d="M0 0h100v100h100v100h-100v-100h-100Z" fill="#946142"/>
-    <path
-      d="M0 0h200M0 100h200M0 200h200M0 0v200M100 0v200M200 0v200"
-      stroke="#74472e"
-      stroke-width="2"
-    />
+    <rect class="stone" width="200" height="200"/>
+    <path class="stone pale" d="M0 0h100v100h100v100h-100v-100h-100Z"/>
+    <path class="joints" d="M0 0h200M0 100h200M0 200h200M0 0v200M100 0v200M200 0v200"/>
+  </pattern>
+  <pattern
+    id="matting"
+    width="24"
+    height="24"
+    patternUnits="userSpaceOnUse"
+    patternTransform="rotate(45)"
+  >
+    <rect class="straw" width="24" height="24"/>
+    <path class="straw" d="M0 12h24M12 0v24M0 6h12M18 0v12M6 12v12M12 18h12"/>
   </pattern>
   <rect width={width} height={depth} fill="url(#paving)"/>
+  <rect
+    cursor="ew-resize"
+    x={-wall}
+    y={depth}
+    width={stage_width}
+    height={step}
+    fill="url(#matting)"
+  />
 }
 
 pub view Walls() {
@@ -48,7 +62,6 @@ pub view Walls() {
       stroke-width={thickness}
     />
   }
-  <rect cursor="ew-resize" x={-wall} y={depth} width={stage_width} height={step} fill="#e3c491"/>
   <path
     d="M{-wall} {-wall}H{width + wall}V{depth + 9.0}H{-wall}ZM0 0V{depth}H{width}V0Z"
     fill="url(#frieze)"

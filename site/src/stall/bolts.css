@@ -9,7 +9,7 @@ section { display: grid; gap: 0.6rem; align-content: start }
   padding: 0.3rem 0.3rem 0.15rem;
   justify-content: stretch;
   border-radius: var(--radius);
-  background: var(--slip);
+  background: var(--card);
   box-shadow: 0 0 0 1px var(--rule);
   font-weight: 600;
   text-align: center;
@@ -24,3 +24,8 @@ section { display: grid; gap: 0.6rem; align-content: start }
 .controls label { display: grid; grid-template-columns: 2.4rem 1fr; align-items: center; margin: 0 }
 .controls input { grid-column: 2; min-width: 0; width: 100% }
 .controls button { grid-area: 1 / 2 / 3; height: auto; font-size: 1.15rem; font-weight: 700 }
+
+@media (max-width: 52rem) {
+  section { gap: 0.4rem }
+  h2 { position: absolute; clip-path: inset(50%) }
+}

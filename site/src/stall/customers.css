@@ -10,7 +10,7 @@ section { display: grid; gap: 0.6rem }
   padding: 0 0.9rem 0 0.6rem;
   overflow: hidden;
   border-radius: var(--radius);
-  background: var(--slip);
+  background: var(--card);
   box-shadow: 0 0 0 1px var(--rule);
   animation: step-up 0.35s ease-out;
 }
@@ -24,7 +24,7 @@ section { display: grid; gap: 0.6rem }
 h3 { align-self: end; margin: 0; font-size: 1.05rem }
 small { margin-left: 0.2rem; color: var(--muted-foreground); font: 400 0.8rem var(--font-sans) }
 
-.gauge { position: relative; height: 0.8rem; overflow: hidden; border-radius: 1rem; background: var(--rule) }
+.gauge { position: relative; height: 0.8rem; overflow: hidden; border-radius: 1rem; background: var(--track) }
 .gauge div { position: absolute; height: 100%; transition: width 0.12s linear }
 .steady { background: currentColor }
 .changing { background: repeating-linear-gradient(-55deg, currentColor 0 3px, transparent 3px 7px) }

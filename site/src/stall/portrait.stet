@@ -35,7 +35,11 @@ pub view Portrait(id: Int, print: Int, is_pleased: Bool) {
       <circle cx={x} cy="17" r="7" fill="none" stroke="#e9a400" stroke-width="3"/>
     }
     <ellipse cy="1" rx="28" ry="33" fill={skin}/>
-    <path d={headwraps[id % headwraps.size]} fill="url(#face-{print})"/>
+    <path
+      d={headwraps[id % headwraps.size]}
+      transform="scale({1 - id % 2 * 2} 1)"
+      fill="url(#face-{print})"
+    />
     <path d="M-18 -6Q-12 -10 -6 -7M18 -6Q12 -10 6 -7M-5 11Q0 15 5 11" fill="none"/>
     <Expression is_pleased={is_pleased}/>
   </svg>
