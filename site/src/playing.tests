@@ -37,3 +37,12 @@ pub fn strips(tab: BrowserTab, attribute: Str) -> List<Text> {
     tab.attribute(css(".strip:nth-child({i + 1}) > :first-child .cloth"), attribute) else ""
   })
 }
+
+// The fill of one shape in each item of a row.
+pub fn fills(tab: BrowserTab, item: Str, shape: Str) -> List<Text> {
+  List.filled_by(tab.count(css(item)), i => {
+    tab.attribute(css("{item}:nth-child({i + 1}) {shape}"), "fill") else ""
+  })
+}
+
+pub fn faces(prints: [Int]) -> List<Text> { prints.map(print => "url(#face-{print})") }

@@ -1,5 +1,5 @@
 import test_tabs { css }
-import ../playing { bowl, open_stall, settle, strips, take_aim }
+import ../playing { bowl, faces, fills, open_stall, settle, strips, take_aim }
 
 with test_tabs
 
@@ -34,4 +34,13 @@ test "the guide and the cloth both stop at a basket" {
   tab.click("Bowl")
   settle(tab)
   expect strips(tab, "width") == ["600", "600", "180"]
+}
+
+test "each swatch shows its own bolt's print, and the seller holds the one that's picked" {
+  tab = open_stall()
+  bowl(tab, 0, 715, 0)
+  take_aim(tab, 1, 400, 0)
+  expect fills(tab, ".bolt", "rect") == faces([1, 2, 0])
+  expect fills(tab, "[aria-label='Next up'] li", "rect") == faces([0, 1, 2])
+  expect tab.count(css("#stage > g > .roll [fill='url(#face-2)']")) == 1
 }

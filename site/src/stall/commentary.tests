@@ -11,3 +11,12 @@ test "it gives the day's lesson, and then says how each throw ended" with test_t
   bowl(tab, 1, 400, 0)
   expect tab.texts(css(".commentary")) == ["All 5 m of Saffron Diamonds unrolled."]
 }
+
+test "it reports every sale of a chain" with test_tabs {
+  tab = open_stall()
+  bowl(tab, 1, 350, -60)
+  bowl(tab, 1, 450, 30)
+  expect tab.texts(css(".commentary")) == [
+    "Akou bought 6 m for 12,000 F. Ayélé bought 6 m for 12,000 F, with a chain bonus of 5,000 F.",
+  ]
+}

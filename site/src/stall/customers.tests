@@ -1,5 +1,5 @@
 import test_tabs { css }
-import ../playing { bowl, open_stall, strips, take_aim }
+import ../playing { bowl, faces, fills, open_stall, strips, take_aim }
 
 with test_tabs
 
@@ -43,4 +43,10 @@ test "a sale takes one strip, pays by the meter, and uncovers what was beneath" 
   expect strips(tab, "fill") == ["url(#face-1)", "url(#face-2)"]
   expect tab.texts(css(".seen")) == ["4.5 of 7 m²", "5.4 of 8 m²", "0 of 8 m²"]
   expect tab.texts(css(".takings b")) == ["12,000 F"]
+}
+
+test "a customer who steps up wears her own print" {
+  tab = open_stall()
+  bowl(tab, 0, 400, 0)
+  expect fills(tab, ".customer", "path:first-child") == faces([1, 2, 0])
 }
