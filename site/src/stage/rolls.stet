@@ -16,7 +16,8 @@ pub view Sheen() {
 // so the print is drawn as if it were that far behind, and then carried forward.
 pub view Roll(print: Int, cloth_left: Int, distance: F64) {
   radius = roll.radius(F64(cloth_left))
-  shape = "M{-distance - radius} {-half_width}q{radius} -5 {2.0 * radius} 0v{cloth_width}q{-radius} 5 {-2.0 * radius} 0Z"
+  shape = "M{-distance - radius} {-half_width}q{radius} -5 {2.0 * radius} 0"
+    + "v{cloth_width}q{-radius} 5 {-2.0 * radius} 0Z"
 
   <g class="roll" transform="translate({2.0 * distance})">
     <rect

@@ -5,37 +5,29 @@ import ../motion
 import ../rules/floor
 import ./cloth { Cloth }
 import ./guide { Arrow, Guide }
-import ./seller { Seller }
 import ./pointer
 import ./rolls { Sheen }
-import ./sold { Outline, PriceTag }
 import ./scenery { Baskets, Ground, Walls, stage_height, stage_width, wall }
+import ./seller { Seller }
+import ./sold { Outline, PriceTag }
 
 pub view Stage() {
+  strips = game.market.pile.layers.size.with_noun("strip", "strips")
+
   <svg
     id="stage"
     viewBox="{-wall} {-wall} {stage_width} {stage_height}"
     role="img"
     tabindex="-1"
-    aria-label="The market floor, with {game.market.pile.layers.size.with_noun("strip", "strips")} of cloth"
+    aria-label="The market floor, with {strips} of cloth"
     on.pointerdown={pointer.press(event)}
     on.pointermove={pointer.follow(event)}
     on.pointerup={pointer.release(event)}
     on.pointercancel={pointer.cancel()}
   >
-    <clipPath id="within-walls"><rect width={floor.width} height={floor.depth}/></clipPath>
     <Sheen/>
     <Ground/>
-    <g clip-path="url(#within-walls)">
-      for layer in game.market.pile.layers {
-        <Cloth strip={layer.strip} length={motion.length_of(layer)}/>
-      }
-      if game.selling is some(sale) {
-        <Outline strip={sale.layer.strip} length={motion.length_of(sale.layer)}/>
-      }
-      if game.planned is some(planned) { <Guide strip={planned}/> }
-      if hint.suggestion is some(throw) { <Arrow aim={throw.aim}/> }
-    </g>
+    <WithinWalls/>
     <Walls/>
     <Baskets baskets={game.market.baskets}/>
     <Seller
@@ -44,4 +36,18 @@ pub view Stage() {
     />
     if game.selling is some(sale) { <PriceTag key={sale.customer.id} sale={sale}/> }
   </svg>
+}
+
+view WithinWalls() {
+  <clipPath id="within-walls"><rect width={floor.width} height={floor.depth}/></clipPath>
+  <g clip-path="url(#within-walls)">
+    for layer in game.market.pile.layers {
+      <Cloth strip={layer.strip} length={motion.length_of(layer)}/>
+    }
+    if game.selling is some(sale) {
+      <Outline strip={sale.layer.strip} length={motion.length_of(sale.layer)}/>
+    }
+    if game.planned is some(planned) { <Guide strip={planned}/> }
+    if hint.suggestion is some(throw) { <Arrow aim={throw.aim}/> }
+  </g>
 }

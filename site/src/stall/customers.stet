@@ -25,7 +25,6 @@ pub view Customers() {
 view Card(customer: Customer) {
   seen = game.areas[customer.print]
   expected = game.forecast[customer.print]
-
   is_buying = game.selling?.customer == customer
 
   <article class="customer" class.buying={is_buying}>
