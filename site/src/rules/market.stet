@@ -34,6 +34,10 @@ pub type Market {
   // The number of sales since the last throw.
   pub readonly chain: Int = 0,
 }
+  claim 0 <= @chain <= @sales.size
+
+  // Every strip that was thrown is either on the floor or sold, so none is lost or paid for twice.
+  claim @pile.layers.size + @sales.size == @pile.throws
 
 pub fn Market.new(
   baskets: [Basket],
@@ -45,7 +49,12 @@ pub fn Market.new(
 }
 
 pub fn Market.at_hand(self) -> [Bolt] { @bolts[..min(@bolts.size, bolts_at_hand)] }
-pub fn Market.at_stall(self) -> [Customer] { @line[..min(@line.size, places_at_stall)] }
+
+pub fn Market.at_stall(self) -> [Customer] {
+  claim result == if @line.size < 3 { @line[..] } else { @line[..3] }
+
+  @line[..min(@line.size, places_at_stall)]
+}
 
 // Whether there's no throw left to make.
 pub fn Market.is_over(self) -> Bool { @line.is_empty() or @bolts.is_empty() }
@@ -62,6 +71,12 @@ pub fn Market.bowl(edit self, slot: Int, aim: Aim) {
   claim @bolts == (old @bolts)[..slot] + (old @bolts)[slot + 1..]
   claim @pile.layers.last()?.strip.bolt == old @bolts[slot]
   claim identical(@pile.layers[..@pile.layers.size - 1], old @pile.layers[..])
+
+  // It lays the very strip that the guide and the forecast are made from.
+  claim @pile.layers.last() is some(top) and identical(top.strip, old @strip_for(slot, aim))
+
+  // It ends any chain, and changes nothing else.
+  claim identical(self, Market { ..old self, bolts: @bolts, pile: @pile, chain: 0 })
 
   @pile.lay(@strip_for(slot, aim))
   _ = @bolts.remove(slot)
@@ -80,25 +95,50 @@ pub fn Market.sell(edit self) -> Sale? {
     == every customer in before.at_stall() { not before.is_satisfied(customer) }
   claim if result is none { identical(self, before) }
 
-  // The buyer was at the stall and saw enough. She leaves, and nobody else does.
+  // The buyer was the first at the stall who saw enough. She leaves, and nobody else does.
   claim if result is some(sale) {
     any place in 0..before.at_stall().size {
       sale.customer == before.line[place]
         and before.is_satisfied(sale.customer)
+        and every ahead in 0..place { not before.is_satisfied(before.line[ahead]) }
         and @line == before.line[..place] + before.line[place + 1..]
     }
   }
 
   // Exactly one strip goes, and the others lie as they did. She's never sold cloth that's hidden or
-  // face down, or that has another print.
+  // face down, or that has another print. Of the strips that she could have, it's the lowest.
   claim if result is some(sale) {
     any level in 0..before.pile.layers.size {
       identical(sale.layer, before.pile.layers[level])
         and identical(@pile.layers, before.pile.layers[..level] + before.pile.layers[level + 1..])
         and before.pile.layer_area(level) > 0
         and sale.layer.strip.bolt.print == sale.customer.print
+        and every lower in 0..level {
+          before.pile.layers[lower].strip.bolt.print != sale.customer.print
+            or before.pile.layer_area(lower) == 0
+        }
     }
   }
+
+  // She pays 200 F for each whole 10 cm, and 5,000 F for each earlier sale on this throw. The
+  // figures are written out, so that a slip in a constant can't change the claim too.
+  claim if result is some(sale) {
+    sale.price == sale.layer.strip.length / 10 * 200
+      and sale.bonus == before.chain * 5000
+      and @chain == before.chain + 1
+      and identical(@sales, before.sales + [sale])
+  }
+
+  // Nobody is charged for more cloth than the bolt held.
+  claim if result is some(sale) { 0 <= sale.price * 100 <= sale.layer.strip.bolt.length * 2000 }
+
+  // Two bolts come out of the storeroom, while it has them. None is lost, made or reordered.
+  claim @bolts + @storeroom == before.bolts + before.storeroom
+  claim if result is not none {
+    @bolts.size == before.bolts.size + min(2, before.storeroom.size)
+  }
+
+  claim identical(@baskets, before.baskets)
 
   areas = @pile.print_areas()
   place = try @at_stall().find_where(customer => areas[customer.print] >= customer.wants)
@@ -107,13 +147,13 @@ pub fn Market.sell(edit self) -> Sale? {
   layer = @pile.layers[level]
   sale = Sale { customer, layer, price: price_of(layer.strip), bonus: @chain * chain_bonus }
   @pile.pull_out(level)
-  @ring_up(sale)
+  @sales.push(sale)
+  @chain += 1
+  @fetch_bolts()
   sale
 }
 
-fn Market.ring_up(edit self, take sale: Sale) {
-  @sales.push(sale)
-  @chain += 1
+fn Market.fetch_bolts(edit self) {
   fetched = min(restock, @storeroom.size)
   @bolts.extend(@storeroom[..fetched])
   @storeroom.remove_range(0, fetched)
@@ -121,6 +161,9 @@ fn Market.ring_up(edit self, take sale: Sale) {
 
 // A whole turn: a throw, and then every sale that follows from it.
 pub fn Market.play(edit self, slot: Int, aim: Aim) {
+  // Nobody who sees enough is left waiting at the stall.
+  claim every customer in @at_stall() { not @is_satisfied(customer) }
+
   @bowl(slot, aim)
   while @sell() is not none {}
 }
@@ -134,5 +177,8 @@ pub fn Market.closing_bonus(self) -> Int {
 }
 
 pub fn Market.takings(self) -> Int {
+  spec for_spare_bolts = if @line.is_empty() { @bolts.size * 5000 } else { 0 }
+  claim result == @sales.sum(sale => sale.price + sale.bonus) + for_spare_bolts
+
   @sales.sum(sale => sale.price + sale.bonus) + @closing_bonus()
 }

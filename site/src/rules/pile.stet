@@ -17,6 +17,7 @@ pub fn Pile.new() -> Pile { Pile { layers: [], throws: 0 } }
 
 pub fn Pile.lay(edit self, take strip: Strip) {
   claim identical(@layers, old @layers + [Layer { throw: old @throws, strip }])
+  claim @throws == old @throws + 1
 
   @layers.push(Layer { throw: @throws, strip })
   @throws += 1
@@ -25,6 +26,7 @@ pub fn Pile.lay(edit self, take strip: Strip) {
 pub fn Pile.pull_out(edit self, level: Int) {
   require 0 <= level < @layers.size
   claim identical(@layers, (old @layers)[..level] + (old @layers)[level + 1..])
+  claim @throws == old @throws
 
   _ = @layers.remove(level)
 }
