@@ -19,9 +19,16 @@ pub table Day | title: Str     | seed: Int? | target: Int? | lesson: Str {
 
 pub fn Day.next(self) -> Day? { Day.all.get(Int(self) + 1) }
 
-// One star is for serving half of the customers, two for all, and three for reaching the target
-// too.
+// One star is for serving at least half of the customers, two for all, and three for reaching the
+// target too.
 pub fn stars(market: Market, target: Int) -> Int {
+  spec served = market.sales.size
+  spec customers = served + market.line.size
+  claim 0 <= result <= 3
+  claim (result >= 1) == (2 * served >= customers)
+  claim (result >= 2) == (served == customers)
+  claim (result == 3) == (served == customers and market.takings() >= target)
+
   if market.line.is_empty() {
     return if market.takings() >= target { 3 } else { 2 }
   }

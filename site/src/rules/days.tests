@@ -53,6 +53,17 @@ test "stars come with half of the customers, all of them, and the target" {
   expect earned == [0, 1, 1, 2] and stars(market, 16_000) == 3
 }
 
+test "the first star takes three customers of five, and not two" {
+  var market = Market([], bolts([(0, 2); 5]), line([(0, 1); 5]))
+  var earned = List<Int>()
+  while not market.is_over() {
+    market.play(0, Aim(400.0, 0.0))
+    earned.push(stars(market, 0))
+  }
+
+  expect earned == [0, 0, 1, 1, 3]
+}
+
 test "each night is dealt differently, and ends with a customer who can't be satisfied" {
   night = Day.night.open(1)
   expect night.bolts != Day.night.open(2).bolts and night.bolts.size == 5
