@@ -75,6 +75,11 @@ pub fn Market.bowl(edit self, slot: Int, aim: Aim) {
   // It lays the very strip that the guide and the forecast are made from.
   claim @pile.layers.last() is some(top) and identical(top.strip, old @strip_for(slot, aim))
 
+  // The forecast comes true, for every print.
+  claim if @pile.layers.last() is some(top) and (old @pile).areas_with(top.strip) returns forecast {
+    every print in 0..strip.print_count { @pile.print_area(print) == forecast[print] }
+  }
+
   // It ends any chain, and changes nothing else.
   claim identical(self, Market { ..old self, bolts: @bolts, pile: @pile, chain: 0 })
 

@@ -28,6 +28,17 @@ pub fn Pile.pull_out(edit self, level: Int) {
   claim identical(@layers, (old @layers)[..level] + (old @layers)[level + 1..])
   claim @throws == old @throws
 
+  // It reveals the face-up cloth beneath it, except where some other strip lies over that too.
+  spec before = old @layers
+  claim every lower in 0..level {
+    every spot in 0..spot_count {
+      @is_in_view(lower, spot)
+        == (before[lower].strip.side_at(spot) == :face and every above in lower + 1..before.size {
+          above == level or before[above].strip.side_at(spot) is none
+        })
+    }
+  }
+
   _ = @layers.remove(level)
 }
 
@@ -74,9 +85,18 @@ pub fn Pile.print_areas(self) -> List<Int> {
 
 // The area of each print that would be in view with this strip on top.
 pub fn Pile.areas_with(self, strip: Strip) -> List<Int> {
+  claim result.size == print_count
+  claim every print in 0..print_count { result[print] == @topped_with(strip).print_area(print) }
+
+  @topped_with(strip).print_areas()
+}
+
+fn Pile.topped_with(self, strip: Strip) -> Pile {
+  claim identical(result.layers, @layers + [Layer { throw: @throws, strip }])
+
   var pile = copy self
   pile.lay(strip)
-  pile.print_areas()
+  pile
 }
 
 // The area of each print that would be in view if one throw's strip were no longer than this.
