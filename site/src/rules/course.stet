@@ -36,6 +36,13 @@ pub fn Panel.covers(self, point: Vector) -> Bool {
 
 // The panels of this much cloth, from the lowest to the highest.
 pub fn panels(aim: Aim, length: F64) -> List<Panel> {
+  // Cloth that has met more walls came off the bolt later, so it lies higher.
+  claim every upper in 0..result.size {
+    every lower in 0..upper { result[lower].folds <= result[upper].folds }
+  }
+
+  claim every panel in result { identical(panel.length, length) }
+
   rooms_near(aim, length)
     .map(room => panel_in(room, aim, length))
     .filter(panel => panel.crosses_floor())
@@ -49,13 +56,29 @@ pub fn side_at(panels: [Panel], point: Vector) -> Side? {
 
 // How far a bolt with this much cloth rolls before it meets a basket, or none if it meets none.
 pub fn distance_to_basket(aim: Aim, length: F64, baskets: [Basket]) -> F64? {
+  spec way = panels(aim, length)
+  claim if result is some(nearest) {
+    nearest < length and any panel in way {
+      any basket in baskets { identical(panel.distance_to(basket), result) }
+    }
+  }
+
+  claim every panel in way {
+    every basket in baskets {
+      if panel.distance_to(basket) is some(distance) and distance < length {
+        result is some(nearest) and nearest <= distance
+      }
+    }
+  }
+
   panels(aim, length)
     .flat_map(panel => baskets.filter_map(basket => panel.distance_to(basket)))
     .filter(distance => distance < length)
     .min()
 }
 
-fn Panel.distance_to(self, basket: Basket) -> F64? {
+// How far along this panel a roll first touches the basket, or none if it never would.
+pub fn Panel.distance_to(self, basket: Basket) -> F64? {
   place = @locate(basket.center)
   gap = max(place.y.abs() - half_width, 0.0)
   if place.x < 0.0 or gap >= basket.radius { return none }

@@ -1,0 +1,39 @@
+import ./days { Day }
+import ./model { Lie }
+import ./vector { Vector }
+
+// The gap between the nearest basket and a roll that has come this far.
+fn gap_at(lie: Lie, along: F64, baskets: [Basket]) -> F64 {
+  var nearest = 1000.0
+  for across in -45..=45 {
+    (x, y) = lie.place_of(along, F64(across))
+    for basket in baskets {
+      nearest = min(nearest, (Vector(x, y) - basket.center).length() - basket.radius)
+    }
+  }
+
+  nearest
+}
+
+test "a bolt rolls through no basket, and stops short only when it's up against one" {
+  baskets = each(Day.all).open(0).baskets
+  for stand in [50.0, 333.0, 750.0] {
+    for angle in -80..=80 by 8 {
+      strip = unroll(Bolt { print: 0, length: 1800 }, Aim(stand, F64(angle)), baskets)
+      lie = Lie { stand, angle: F64(angle), length: F64(strip.length) }
+      for back in 0..=strip.length by 10 {
+        expect gap_at(lie, lie.length - F64(back), baskets) > -0.001
+      }
+
+      expect strip.has_run_out() or gap_at(lie, lie.length, baskets) < 1.01
+    }
+  }
+}
+
+// The rules take this for granted. They don't look for a basket behind the bolt or inside a wall.
+test "every basket is within the walls, and clear of where a bolt is set down" (seed: Int) {
+  for basket in each(Day.all).open(seed).baskets {
+    expect basket.radius <= basket.center.x <= 800.0 - basket.radius
+    expect basket.radius <= basket.center.y <= 505.0 - basket.radius
+  }
+}
