@@ -54,6 +54,21 @@ pub fn side_at(panels: [Panel], point: Vector) -> Side? {
   panels.last_where(panel => panel.covers(point))?.side()
 }
 
+// What shows is the cloth there that has met the most walls, and each wall has turned it over.
+pub proof fn last_fold_shows(aim: Aim, length: F64, point: Vector) {
+  claim if panels(aim, length) returns cloth {
+    (side_at(cloth, point) is none) == every panel in cloth { not panel.covers(point) }
+  }
+
+  claim if panels(aim, length) returns cloth and side_at(cloth, point) is some(side) {
+    any top in cloth {
+      top.covers(point)
+        and (side == :face) == (top.folds % 2 == 0)
+        and every panel in cloth { panel.folds <= top.folds or not panel.covers(point) }
+    }
+  }
+}
+
 // How far a bolt with this much cloth rolls before it meets a basket, or none if it meets none.
 pub fn distance_to_basket(aim: Aim, length: F64, baskets: [Basket]) -> F64? {
   spec way = panels(aim, length)

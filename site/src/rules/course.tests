@@ -39,6 +39,15 @@ test "one wall turns the cloth over, and a second turns it face up again" {
   expect side_at(cloth, Vector(400.0, 150.0)) == :face
 }
 
+test "a third wall turns it onto its back again, over the cloth that was face up" {
+  // It goes on from the far wall to meet the left one at (0, 550), and the near one at (50, 600).
+  cloth = panels(Aim(500.0, 45.0), 1800.0)
+  expect side_at(cloth, Vector(100.0, 450.0)) == :face
+  expect side_at(cloth, Vector(5.0, 520.0)) == :back
+  expect side_at(cloth, Vector(60.0, 590.0)) == :face
+  expect cloth.last()?.folds == 4
+}
+
 test "folding neither makes cloth nor loses any" (stand: Stand, angle: Angle, meters: Meters) {
   cloth = panels(Aim(F64(stand), F64(angle)), F64(meters * 100))
   squares = grid().sum(point => cloth.count(panel => panel.covers(point)))

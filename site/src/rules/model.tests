@@ -19,3 +19,36 @@ fn bounced(position: F64, far_wall: F64) -> F64 {
   if position > far_wall { return bounced(2.0 * far_wall - position, far_wall) }
   position
 }
+
+// How many walls the uppermost cloth at this place has met, or none if the strip misses it. Where a
+// strip crosses itself, the cloth that came off the bolt last is on top.
+pub fn Lie.walls_met(self, x: F64, y: F64) -> Int? {
+  (sin, cos) = (@angle.to_radians().sin(), @angle.to_radians().cos())
+  var walls: Int? = none, furthest = 0.0
+  for (far_x, side_walls) in unbounced(x, 800.0) {
+    for (far_y, end_walls) in unbounced(y, 600.0) {
+      along = (far_x - @stand) * sin + (550.0 - far_y) * cos
+      across = (far_x - @stand) * cos - (550.0 - far_y) * sin
+      if furthest <= along < @length and -45.0 <= across <= 45.0 {
+        furthest = along
+        walls = side_walls + end_walls
+      }
+    }
+  }
+
+  walls
+}
+
+// Where a thread that has got here would be if there were no walls, and how many it has met. No
+// bolt is long enough to meet a fourth of one pair.
+fn unbounced(position: F64, far_wall: F64) -> [(F64, Int); 7] {
+  [
+    (position, 0),
+    (-position, 1),
+    (2.0 * far_wall - position, 1),
+    (position - 2.0 * far_wall, 2),
+    (position + 2.0 * far_wall, 2),
+    (-2.0 * far_wall - position, 3),
+    (4.0 * far_wall - position, 3),
+  ]
+}

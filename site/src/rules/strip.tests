@@ -37,3 +37,38 @@ test "every basket is within the walls, and clear of where a bolt is set down" (
     expect basket.radius <= basket.center.y <= 505.0 - basket.radius
   }
 }
+
+// Compares a strip with the model at every spot, and gives the most walls that any of it has met.
+fn compare_sides(stand: Int, angle: F64, length: Int) -> Int {
+  strip = unroll(Bolt { print: 0, length }, Aim(F64(stand), angle), [])
+  lie = Lie { stand: F64(stand), angle, length: F64(length) }
+  var most_walls = 0
+  for spot in 0..floor.spot_count {
+    place = floor.spot_position(spot)
+    walls = lie.walls_met(place.x, place.y)
+    expect strip.side_at(spot) == walls.map(count => if count % 2 == 0 { Side.face } else { :back })
+    most_walls = max(most_walls, walls else 0)
+  }
+
+  most_walls
+}
+
+test "the longest bolt shows the model's side at every spot, through three or four folds" {
+  expect compare_sides(400, 0.0, 1800) == 3
+  expect compare_sides(50, -80.0, 1800) == 3
+  expect compare_sides(350, 48.0, 1800) == 4
+  expect compare_sides(750, 5.0, 1800) == 4
+}
+
+type Stand = Int where 50 <= it <= 750
+type HalfDegrees = Int where -160 <= it <= 160
+type Shortfall = Int where 0 <= it <= 1800
+
+// Generated numbers tend to be small, and it's the long strips that fold.
+test "any strip shows the model's side at every spot" (
+  stand: Stand,
+  turn: HalfDegrees,
+  shortfall: Shortfall,
+) {
+  _ = compare_sides(stand, F64(turn) / 2.0, 1800 - shortfall)
+}
