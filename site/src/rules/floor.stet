@@ -16,10 +16,13 @@ pub const spots_per_square_meter = 400
 
 expect F64(spots_in_row) * spacing == width and F64(rows) * spacing == depth
 
-// Each spot is off the center of its square by a different amount. On an even grid, the edge of a
-// strip could gain or lose a whole line of spots at once.
+// Each row of spots is off the centers of its squares by a different amount. On an even grid, the
+// edge of a strip could gain or lose a whole line of spots at once. Most amounts just make lines at
+// some other angle, so these were found by a search, and floor.tests tries them on every flat
+// strip.
 pub fn spot_position(spot: Int) -> Vector {
-  corner = Vector(F64(spot % spots_in_row), F64(spot / spots_in_row))
-  nudge = Vector(F64(spot * 61 % 97) + 0.5, F64(spot * 41 % 97) + 0.5) / 97.0
+  row = spot / spots_in_row
+  corner = Vector(F64(spot % spots_in_row), F64(row))
+  nudge = Vector(F64(row * 10 % 135) + 0.5, F64(row * 82 % 135) + 0.5) / 135.0
   (corner + nudge) * spacing
 }
