@@ -1,6 +1,6 @@
 // How close a count of spots comes to the true area.
 import ./aim { Aim }
-import ./course
+import ./course { Panel }
 import ./pile { Pile }
 import ./strip { Bolt, unroll }
 
@@ -57,4 +57,79 @@ test "every flat strip is counted to within 0.05 m², whatever its stand, angle 
 test "two flat strips that used to line up with the spots are counted closely" {
   expect counted_area(Aim(100.0, 38.5), 600).is_near(5.4, 0.05)
   expect counted_area(Aim(675.0, -59.0), 700).is_near(6.3, 0.05)
+}
+
+// The part of a convex shape that's at least this far in this direction.
+fn cut(corners: [Vector], direction: Vector, limit: F64) -> List<Vector> {
+  var kept = List<Vector>()
+  for i, corner in corners {
+    next = corners[(i + 1) % corners.size]
+    (here, there) = (corner.dot(direction) - limit, next.dot(direction) - limit)
+    if here >= 0.0 { kept.push(corner) }
+    if (here >= 0.0) != (there >= 0.0) {
+      kept.push(corner + (next - corner) * (here / (here - there)))
+    }
+  }
+
+  kept
+}
+
+fn part_under(panel: Panel, corners: [Vector]) -> List<Vector> {
+  var part: List<Vector> = corners
+  for (axis, from, to) in [(panel.along, 0.0, panel.length), (panel.across, -45.0, 45.0)] {
+    start = panel.origin.dot(axis)
+    part = cut(cut(part, axis, start + from), -axis, -start - to)
+  }
+
+  part
+}
+
+// The square meters of a convex shape that none of these panels covers.
+fn uncovered_area(corners: [Vector], panels: [Panel]) -> F64 {
+  if panels.first() is some(panel) {
+    return uncovered_area(corners, panels[1..])
+      - uncovered_area(part_under(panel, corners), panels[1..])
+  }
+
+  var twice = 0.0
+  for i, corner in corners {
+    twice += corner.turned_right().dot(corners[(i + 1) % corners.size])
+  }
+
+  twice.abs() / 20_000.0
+}
+
+// What `counted_area` should be, worked out from the panels' outlines and with no spots.
+fn true_area(aim: Aim, length: Int) -> F64 {
+  room = [Vector(0.0, 0.0), Vector(800.0, 0.0), Vector(800.0, 600.0), Vector(0.0, 600.0)]
+  panels = course.panels(aim, F64(length))
+  var area = 0.0
+  for i, panel in panels {
+    if panel.folds % 2 == 0 {
+      area += uncovered_area(part_under(panel, room), panels[i + 1..])
+    }
+  }
+
+  area
+}
+
+// Of 8 m, the last 2.5 m comes back from the wall and hides as much again.
+expect true_area(Aim(400.0, 0.0), 800).is_near(2.7, 1e-9)
+
+test "a folded strip is counted to within 0.15 m², at every angle" {
+  set_time_limit(120s)
+  (stand, length) = each((50.0, 1800), (118.0, 1739), (401.0, 1400), (662.0, 1100), (749.0, 700))
+  for turn in -160..=160 {
+    aim = Aim(stand, F64(turn) / 2.0)
+    expect counted_area(aim, length).is_near(true_area(aim, length), 0.15)
+  }
+}
+
+type Stand = Int where 50 <= it <= 750
+type HalfDegrees = Int where -160 <= it <= 160
+type Length = Int where 0 <= it <= 1800
+
+test "any strip is counted to within 0.15 m²" (stand: Stand, turn: HalfDegrees, length: Length) {
+  aim = Aim(F64(stand), F64(turn) / 2.0)
+  expect counted_area(aim, length).is_near(true_area(aim, length), 0.15)
 }
