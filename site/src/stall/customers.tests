@@ -1,5 +1,7 @@
 import test_tabs { css }
-import ../playing { bowl, faces, fills, open_stall, strips, take_aim }
+import ../playing { bowl, faces, fills, go_to, open_stall, strips, take_aim }
+import ../rules/aim { Aim }
+import ../rules/days { Day }
 
 with test_tabs
 
@@ -35,6 +37,34 @@ test "the forecast comes true, in the figure and in the bar" {
   bowl(tab, 0, 715, 0)
   expect tab.texts(css(".seen"))[0] == "1.6 of 4 m²"
   expect tab.attribute(steady, "style") == "width: 40%;"
+}
+
+test "a tick, a smile and a full bar promise a sale at just enough, and not at one spot less" {
+  (angle, spots, is_enough) = each((57, 1600, true), (58, 1599, false))
+  monday = Day.monday.open(0)
+  expect monday.pile.areas_with(monday.strip_for(0, Aim(280.0, F64(angle))))[0] == spots
+
+  tab = open_stall()
+  take_aim(tab, 0, 280, angle)
+  ama = ".customer:first-child"
+  expect tab.texts(css("{ama} .forecast")) == [if is_enough { "→ 4 ✓" } else { "→ 3.9" }]
+  expect (tab.attribute(css("{ama} .changing"), "style") == "width: 100%;") == is_enough
+  teeth = css("{ama} .portrait [fill='#fff'][stroke='#3d1a14']")
+  expect (tab.count(teeth) == 1) == is_enough
+  bowl(tab, 0, 280, angle)
+  expect tab.has_text(css(".commentary"), "Ama bought") == is_enough
+}
+
+test "every customer's forecast comes true when long bolts fold over each other" {
+  tab = open_stall()
+  go_to(tab, "Friday")
+  bowl(tab, 0, 350, -42)
+  bowl(tab, 0, 400, 0)
+  take_aim(tab, 0, 350, 48)
+  promised = tab.texts(css(".forecast"))
+  expect tab.count(css(".forecast.loss")) == 2
+  bowl(tab, 0, 350, 48)
+  expect tab.texts(css(".seen b")).map(figure => "→ {figure}") == promised
 }
 
 test "a sale takes one strip, pays by the meter, and uncovers what was beneath" {
