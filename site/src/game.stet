@@ -59,6 +59,10 @@ pub live forecast = if @planned is some(planned) {
   @areas
 }
 
+// Once a throw has played out, the page has made every sale that's due.
+tested claim bowl.running
+  or @market.at_stall().all(customer => @areas[customer.print] < customer.wants)
+
 pub fn name_of(customer: Customer) -> Text { names[(@seed + customer.id) % names.size] }
 
 pub fn pick_up(wanted: Int) {

@@ -53,6 +53,14 @@ test "the best result outlasts a reload and a worse day" {
   expect tab.count(css("[role=option] .earned")) == 3
 }
 
+test "the page opens on the first day that has fewer than two stars" {
+  tab = open_stall()
+  by_day = `{"monday":{"stars":2,"takings":1},"tuesday":{"stars":1,"takings":1}}`
+  tab.store(:local, "wax-prints.records", `{"by_day":` + by_day + `}`)
+  tab.reload()
+  expect tab.texts(css(".day-picker")) == ["Tuesday"]
+}
+
 test "records that can't be read are ignored" {
   tab = open_stall()
   tab.store(:local, "wax-prints.records", "[nonsense")

@@ -50,4 +50,6 @@ pub fn due_at(strips: [(Int, Lie)], point: Vector) -> Text? {
   none
 }
 
-pub fn spots() -> List<Vector> { List.filled_by(floor.spot_count, spot => floor.spot_position(spot)) }
+pub fn spots() -> List<Vector> {
+  List.filled_by(floor.spot_count, spot => floor.spot_position(spot))
+}

@@ -91,6 +91,14 @@ test "cloth is cut off exactly at the walls" {
   ) == ["0", "0", "800", "600"]
 }
 
+test "a basket is drawn where it stops cloth, and as large" {
+  tab = open_stall()
+  basket = ".basket[transform='translate(90 90) scale(1.15)']"
+
+  // Its rim reaches 39 + 1 from its center, and 40 × 1.15 = 46 cm.
+  expect tab.count(css("{basket} > [r='39'][stroke-width='2']")) == 1
+}
+
 test "a back is its print under a pale wash, which a face hasn't got" {
   tab = open_stall()
   wash = "rect:last-child[fill='#f1e8d6'][fill-opacity='0.84']"
