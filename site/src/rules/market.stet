@@ -61,6 +61,8 @@ pub fn Market.is_over(self) -> Bool { @line.is_empty() or @bolts.is_empty() }
 
 // The strip that a throw would lay.
 pub fn Market.strip_for(self, slot: Int, aim: Aim) -> Strip {
+  claim identical(result, strip.unroll(@bolts[slot], aim, @baskets))
+
   strip.unroll(@at_hand()[slot], aim, @baskets)
 }
 

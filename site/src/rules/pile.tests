@@ -40,6 +40,11 @@ test "pulling out a strip reveals what was beneath it, and leaves what was above
   expect pile.layers.map(layer => layer.throw) == [0, 2]
 }
 
+test "a strip that's half reeled in uncovers what's beneath, and shortens no other" {
+  pile = pile_of([cloth(0, 5, 400.0), cloth(1, 4, 400.0), cloth(1, 3, 100.0)])
+  expect pile.areas_cut_short(1, 200)[..2] == [3 * 360, (2 + 3) * 360]  // A meter has 360 spots.
+}
+
 test "cloth that a basket leaves on the bolt isn't in view" {
   basket = Basket { center: Vector(400.0, 300.0), radius: 50.0 }
   stopped = unroll(Bolt { print: 0, length: 500 }, Aim(400.0, 0.0), [basket])
