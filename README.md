@@ -22,26 +22,46 @@ It's written in Stet, whose pages are experimental, and it has been tried only i
 - **Is too much cloth ever wrong?** No. "The right amount" is taken to mean at least what she wants.
 - **Who buys first?** The first satisfied customer of the three at the stall. The floor is judged
   once the bolt has stopped, and again after each sale. So if two want the same print, the first
-  may leave too little for the second.
+  may leave too little for the second, even though both had a ✓ in the forecast.
 
 ## The rules, and what's proved
 
-The rules are in site/src/rules, which has no vars or views. These are proved:
+The rules are in site/src/rules, which has no vars or views. These are proved, of calls that return:
 
 - **Cloth lies in the order it was thrown.** A throw uses up one bolt and puts its strip on top.
-- **No strip's length exceeds its bolt's.** That the folded shape holds just that much cloth is
-  only tested.
+  Where a strip crosses itself, the part with the most folds shows, face up if that number is even.
+- **No strip's length exceeds its bolt's.** It's shorter only if a basket is in its way, and then it
+  ends at the nearest one.
 - **Customers judge only uncovered, face-up area.** Area is a count of 19,200 spots on the floor,
   and a spot counts for a print exactly when the top cloth there has that print and is face up.
-  Asked for a sale, the market makes one exactly when someone at the stall sees enough. Which spots
-  a strip covers, and with which side, is only tested.
-- **A sale removes exactly one strip.** It has the buyer's print and some area in view. The other
-  strips lie as they did, so whatever was beneath it counts again.
+- **The forecast comes true.** Its area for each print is the one in view when the bolt stops,
+  before any sale.
+- **The first at the stall who sees enough buys,** and only she leaves. Asked for a sale, the market
+  makes one exactly when there's such a customer.
+- **A sale removes exactly one strip,** the lowest of her print that she can see. The others lie as
+  they did, and face-up cloth beneath it counts again wherever no other strip covers it.
+- **The stock and the money add up.** A sale's price and bonus, the takings and the stars are as
+  listed below. A sale brings two bolts from the storeroom while it has them, and loses none.
 
-Everything else is only tested: folds and baskets, a bolt's thinning and speeding up, the accuracy
-of counting spots (within 0.05 m² for a flat strip), money and stars, that three stars can be won on
-each set day, the prints, and the hints. So is the page itself, including that it makes every sale
-that's due, and draws what the rules say. No test listens to the sounds.
+The proofs stop at the geometry and at the page. These are only tested:
+
+- **Where cloth goes:** which spots each part of a strip covers, how many folds it has, that the
+  folded shape holds just as much cloth as unrolled, and where a roll touches a basket. Sides and
+  baskets are compared with a plain model, rules/model.tests, through four folds.
+- **How close a count of spots is to the true area.** A flat strip that's alone is within 0.05 m²,
+  which is tried for every stand, angle and length. A folded one is within 0.15 m² on all that were
+  tried, which is a sample. The count can be over as well as under. No figure is promised for strips
+  that overlap, since each edge in view adds an error of its own.
+- **That the page draws what customers count.** For a few throws, the cloth and the guide are read
+  back and compared with the model at every spot. Chromium is asked what lies at some 60 points, on
+  the floor and beyond a wall. The ✓ is tried at just enough, and at one spot less.
+- **That the page makes every sale that's due,** by a `tested claim` after each event in its tests.
+- **The rest:** a bolt's thinning and speeding up, the areas shown while cloth is moving, that three
+  stars can be won on each set day, the prints, the hints, the controls and the saved results.
+
+No test looks at pixels or listens to the sounds. It isn't proved that nothing panics. An index, a
+sum or a `require` that the compiler can't settle, such as that the bolt to throw is at hand, is
+checked at run time.
 
 ## Other rules that a player will notice
 
@@ -50,8 +70,8 @@ that's due, and draws what the rules say. No test listens to the sounds.
   isn't paid for, and that roll neither counts as area nor hides any.
 - The second sale on one throw earns 5,000 F more, the third 10,000 F, and so on. Once everybody is
   served, each spare bolt earns 5,000 F.
-- Serving half of the customers wins one star, serving all wins two, and reaching the day's target
-  as well wins three. Hints and throws that are taken back cost nothing.
+- Serving at least half of the customers wins one star, serving all wins two, and reaching the day's
+  target as well wins three. Hints and throws that are taken back cost nothing.
 - Areas are shown rounded down, so a figure never looks like enough when it isn't.
 - The browser keeps each day's best result and whether sound is on. It doesn't keep a day that's
   under way. The page opens on the first day that has fewer than two stars.
