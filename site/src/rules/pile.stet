@@ -66,6 +66,10 @@ pub fn Pile.layer_areas(self) -> List<Int> {
 
   var areas = List.filled(@layers.size, 0)
   for spot in 0..spot_count {
+    invariant every level in 0..@layers.size {
+      areas[level] == range_list(0, spot).count(done => @is_in_view(level, done))
+    }
+
     if @level_in_view(spot) is some(level) { areas[level] += 1 }
   }
 
