@@ -1,4 +1,4 @@
-import test_tabs { css }
+import test_tabs { BrowserTab, css }
 import ../playing { bowl, faces, fills, go_to, open_stall, strips, take_aim }
 import ../rules/aim { Aim }
 import ../rules/days { Day }
@@ -79,4 +79,18 @@ test "a customer who steps up wears her own print" {
   tab = open_stall()
   bowl(tab, 0, 400, 0)
   expect fills(tab, ".customer", "path:first-child") == faces([1, 2, 0])
+}
+
+fn first_words(texts: [Text]) -> List<Text> { texts.map(text => "{text.cut(' ').0}") }
+fn ticked(tab: BrowserTab) -> List<Text> { first_words(tab.texts(css(".customer", showing: "✓"))) }
+
+test "of two who want one print, the second gets no tick if the first will leave her too little" {
+  tab = open_stall()
+  bowl(tab, 1, 530, -33)
+  bowl(tab, 2, 50, 6)
+  take_aim(tab, 0, 370, 22)
+  promised = ticked(tab)
+  bowl(tab, 0, 370, 22)
+  expect tab.texts(css(".commentary")) == ["Ama bought 4.1 m for 8,200 F."]
+  expect promised == ["Ama"]
 }
