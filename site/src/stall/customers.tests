@@ -94,3 +94,38 @@ test "of two who want one print, the second gets no tick if the first will leave
   expect tab.texts(css(".commentary")) == ["Ama bought 4.1 m for 8,200 F."]
   expect promised == ["Ama"]
 }
+
+fn at_stall(tab: BrowserTab) -> List<Text> { first_words(tab.texts(css(".customer"))) }
+
+fn smiling(tab: BrowserTab) -> List<Text> {
+  first_words(tab.texts(css(".customer:has([fill='#fff'][stroke='#3d1a14'])")))
+}
+
+fn with_full_bar(tab: BrowserTab) -> List<Text> {
+  first_words(tab.texts(css(".customer:has(.changing[style='width: 100%;'])")))
+}
+
+test "of those who'd see enough, just the ones who go on to buy get a tick and a smile" {
+  set_time_limit(120s)
+
+  // This leaves Ama and Elom both within one bolt of enough saffron.
+  tab = open_stall()
+  for (slot, stand, angle) in [(0, 100, -60), (1, 330, 11), (1, 300, -45), (0, 180, 44)] {
+    bowl(tab, slot, stand, angle)
+  }
+
+  var outcomes = Set<Text>()
+  for stand in [220, 370, 600] {
+    for angle in -44..=44 by 22 {
+      take_aim(tab, 0, stand, angle)
+      (hopeful, ticks, smiles) = (with_full_bar(tab), ticked(tab), smiling(tab))
+      bowl(tab, 0, stand, angle)
+      served = hopeful.filter(name => not at_stall(tab).has(name))
+      expect ticks == served and smiles == served
+      outcomes.add("{served.size} of {hopeful.size}")
+      tab.click("Take back the throw")
+    }
+  }
+
+  expect ["1 of 1", "1 of 2", "2 of 2"].all(outcome => outcomes.has(outcome))
+}
