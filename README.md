@@ -22,7 +22,7 @@ It's written in Stet, whose pages are experimental, and it has been tried only i
 - **Is too much cloth ever wrong?** No. "The right amount" is taken to mean at least what she wants.
 - **Who buys first?** The first satisfied customer of the three at the stall. The floor is judged
   once the bolt has stopped, and again after each sale. So if two want the same print, the first
-  may leave too little for the second, even though both had a ✓ in the forecast.
+  may leave too little for the second, whose forecast then has a full bar but no ✓.
 
 ## The rules, and what's proved
 

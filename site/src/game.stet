@@ -59,6 +59,12 @@ pub live forecast = if @planned is some(planned) {
   @areas
 }
 
+// Seeing enough isn't a sale yet, since somebody ahead of her may buy some of the same print.
+pub fn is_won_over(customer: Customer) -> Bool {
+  @forecast[customer.print] >= customer.wants
+    and (@planned is none or not @market.after(@slot, @aim).line.has(customer))
+}
+
 // Once a throw has played out, the page has made every sale that's due.
 tested claim bowl.running
   or @market.at_stall().all(customer => @areas[customer.print] < customer.wants)

@@ -34,7 +34,8 @@ view Rules() {
     <li>
       <b>"Sell. "</b>
       "A customer who sees enough of her print buys the lowest strip of it that she can see, "
-      "at {francs(price_per_meter)} a meter. That uncovers what was beneath."
+      "at {francs(price_per_meter)} a meter. That uncovers what was beneath, but may leave too "
+      "little for another who wants the same print. A ✓ as you aim means that she'll buy."
     </li>
     <li>
       <b>"Earn more. "</b>

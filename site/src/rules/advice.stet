@@ -36,11 +36,7 @@ fn variations(throw: Throw) -> List<Throw> {
 }
 
 fn best_of(market: Market, throws: [Throw]) -> Throw? {
-  throws.max_by(throw => {
-    var after = copy market
-    after.play(throw.slot, throw.aim)
-    worth(after)
-  })
+  throws.max_by(throw => worth(market.after(throw.slot, throw.aim)))
 }
 
 // A customer who's been served is worth more than any who are nearly ready.

@@ -175,6 +175,13 @@ pub fn Market.play(edit self, slot: Int, aim: Aim) {
   while @sell() is not none {}
 }
 
+// The market as that turn would leave it.
+pub fn Market.after(self, slot: Int, aim: Aim) -> Market {
+  var market = copy self
+  market.play(slot, aim)
+  market
+}
+
 // Only unrolled cloth is paid for, by the whole 10 cm.
 fn price_of(strip: Strip) -> Int { strip.length / 10 * (price_per_meter / 10) }
 

@@ -26,14 +26,11 @@ view Card(customer: Customer) {
   seen = game.areas[customer.print]
   expected = game.forecast[customer.print]
   is_buying = game.selling?.customer == customer
+  is_won_over = game.is_won_over(customer)
 
   <article class="customer" class.buying={is_buying}>
     <div class="portrait">
-      <Portrait
-        id={customer.id}
-        print={customer.print}
-        is_pleased={is_buying or expected >= customer.wants}
-      />
+      <Portrait id={customer.id} print={customer.print} is_pleased={is_buying or is_won_over}/>
     </div>
     <h3>{game.name_of(customer)} " " <small>{game.prints[customer.print].name()}</small></h3>
     if is_buying {
@@ -41,18 +38,18 @@ view Card(customer: Customer) {
       <p class="figures"><b>"“I'll take it!”"</b></p>
     } else {
       <Meter customer={customer} seen={seen} expected={expected}/>
-      <Figures customer={customer} seen={seen} expected={expected}/>
+      <Figures customer={customer} seen={seen} expected={expected} is_won_over={is_won_over}/>
     }
   </article>
 }
 
-view Figures(customer: Customer, seen: Int, expected: Int) {
+view Figures(customer: Customer, seen: Int, expected: Int, is_won_over: Bool) {
   <p class="figures">
     <span class="seen"><b>{area_figure(seen)}</b> " of {square_meters(customer.wants)}"</span>
     if area_figure(expected) != area_figure(seen) {
       <span class="forecast" class.loss={expected < seen}>
         "→ {area_figure(expected)}"
-        if expected >= customer.wants { " ✓" }
+        if is_won_over { " ✓" }
       </span>
     }
   </p>
