@@ -1,4 +1,4 @@
-import test_tabs { css }
+import test_tabs { becomes_true, css }
 import ../playing { go_to, open_stall, settle, strips }
 
 with test_tabs
@@ -37,4 +37,21 @@ test "keys don't reach the game while the help is open" {
   tab.press("up")
   tab.click("Back to the stall")
   expect tab.count(css(".strip")) == 2
+}
+
+test "the arrow keys move a slider that has the focus, and don't bowl" {
+  tab = open_stall()
+  tab.press_in("Walk", "right")
+  tab.press("up")
+  expect (tab.value("Walk"), tab.value("Aim"), tab.count(css(".strip"))) == ("402", "0", 2)
+}
+
+test "the arrow keys scroll to the bolts that don't fit in their row" {
+  tab = open_stall()
+  go_to(tab, "Saturday")
+  last_bolt = css("[aria-label='Next up'] li:last-child")
+  before = tab.bounding_box(last_bolt).x
+  tab.press_in(css(".bolt:last-child"), "tab")
+  tab.press("right")
+  expect becomes_true(2s, () => tab.bounding_box(last_bolt).x < before)
 }
