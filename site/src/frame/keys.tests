@@ -55,3 +55,30 @@ test "the arrow keys scroll to the bolts that don't fit in their row" {
   tab.press("right")
   expect becomes_true(2s, () => tab.bounding_box(last_bolt).x < before)
 }
+
+test "wherever Tab stops, an arrow key aims unless that control has a use for it" {
+  set_time_limit(120s)
+
+  // One of these has too many bolts for their row, and the other too many customers.
+  tab = open_stall()
+  go_to(tab, each("Saturday", "Night market"))
+  tab.focus(css(".day-picker"))
+  var sliders_and_rows = 0
+  while not tab.is_focused("Bowl") {
+    tab.press("tab")
+    is_slider = tab.count(css("[type=range]:focus")) == 1
+    has_use = is_slider or tab.overflows_horizontally(css(":focus"))
+    if has_use { sliders_and_rows += 1 }
+    turn = if tab.is_focused("Aim") { "0.5" } else if has_use { "0" } else { "1.5" }
+    stand = if tab.is_focused("Walk") { "401" } else { "400" }
+    for (there, back) in [("right", "left"), ("up", "down")] {
+      if there == "up" and not is_slider { continue }
+      tab.press(there)
+      expect tab.value("Aim") == turn and tab.value("Walk") == stand
+      tab.press(back)
+      expect tab.value("Aim") == "0" and tab.value("Walk") == "400"
+    }
+  }
+
+  expect sliders_and_rows == 3 and tab.count(css(".strip")) == 0
+}
