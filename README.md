@@ -73,6 +73,7 @@ checked at run time.
 - Serving at least half of the customers wins one star, serving all wins two, and reaching the day's
   target as well wins three. Hints and throws that are taken back cost nothing.
 - Areas are shown rounded down, so a figure never looks like enough when it isn't.
+- A slider or a scrolling row that has the focus keeps the arrow keys, which otherwise aim and bowl.
 - The browser keeps each day's best result and whether sound is on. It doesn't keep a day that's
   under way. The page opens on the first day that has fewer than two stars.
 

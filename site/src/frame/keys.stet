@@ -23,6 +23,11 @@ pub const commands: List<Command<Order>> = [
 
 var listener = Listener()
 
+// For a control that has its own use for the arrow keys, which would otherwise aim and bowl.
+pub fn keep_arrows(event: KeyEvent) {
+  if event.key.starts_with("Arrow") { event.stop_propagation() }
+}
+
 pub fn press(event: KeyEvent) {
   order = @listener.press(event, commands) else return
   match order {

@@ -1,4 +1,5 @@
 // The seller's stock, and the controls for throwing it.
+import ../frame/keys
 import ../game
 import ../rules/aim { leftmost, rightmost, widest_angle }
 import ../rules/strip { Bolt }
@@ -47,6 +48,7 @@ view Controls() {
         max={rightmost}
         value={game.aim.stand}
         on.input={game.walk_to(value)}
+        on.keydown={keys.keep_arrows(event)}
       />
     </label>
     <label>
@@ -58,6 +60,7 @@ view Controls() {
         step="0.5"
         value={game.aim.angle}
         on.input={game.turn_to(value)}
+        on.keydown={keys.keep_arrows(event)}
       />
     </label>
 

@@ -1,10 +1,11 @@
 // A row of small swatches, for the bolts or the customers that are still to come.
+import ../frame/keys
 import ../game
 
 pub view Queue(label: Str, children: view()) {
   <div class="queue">
     <span class="muted" aria-hidden="true">{label}</span>
-    <ol aria-label={label}>children()</ol>
+    <ol aria-label={label} on.keydown={keys.keep_arrows(event)}>children()</ol>
   </div>
 }
 
