@@ -1,5 +1,5 @@
 import test_tabs { becomes_true, css }
-import ../playing { go_to, open_stall, settle, strips }
+import ../playing { bowl, go_to, open_stall, settle, strips }
 
 with test_tabs
 
@@ -81,4 +81,14 @@ test "wherever Tab stops, an arrow key aims unless that control has a use for it
   }
 
   expect sliders_and_rows == 3 and tab.count(css(".strip")) == 0
+}
+
+test "holding Z takes back only one throw" {
+  tab = open_stall()
+  for _ in 0..3 { bowl(tab, 0, 715, 0) }
+
+  tab.key_down("z")
+  for _ in 0..2 { tab.key_repeat("z") }
+
+  expect tab.count(css(".strip")) == 4
 }
