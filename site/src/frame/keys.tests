@@ -1,4 +1,4 @@
-import test_tabs { becomes_true, css }
+import test_tabs { BrowserTab, becomes_true, css }
 import ../playing { bowl, go_to, open_stall, settle, strips }
 
 with test_tabs
@@ -91,4 +91,23 @@ test "holding Z takes back only one throw" {
   for _ in 0..2 { tab.key_repeat("z") }
 
   expect tab.count(css(".strip")) == 4
+}
+
+fn bolts_left(tab: BrowserTab) -> Int { tab.count(css(".bolt, [aria-label='Next up'] li")) }
+
+test "no key makes or takes back a second throw by being held down" {
+  set_time_limit(120s)
+  tab = open_stall()
+  for _ in 0..2 { bowl(tab, 0, 715, 0) }
+
+  for command in commands {
+    tab.focus(css("#stage"))
+    tab.key_down(command.keys)
+    settle(tab)
+    after_one_press = bolts_left(tab)
+    tab.key_repeat(command.keys)
+    expect bolts_left(tab) == after_one_press
+    tab.key_up(command.keys)
+    tab.press("escape")
+  }
 }
