@@ -36,7 +36,7 @@ pub fn press(event: KeyEvent) {
     :pick_up(slot) => game.pick_up(slot)
     :bowl => if not event.repeat { game.bowl() }
     :call_off => pointer.cancel()
-    :undo => game.undo()
+    :undo => if not event.repeat { game.undo() }
     :hint => hint.ask()
     :help => help.open()
   }
