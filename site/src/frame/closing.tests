@@ -1,11 +1,19 @@
-import test_tabs { BrowserTab, css }
-import ../playing { bowl, go_to, open_stall }
+import test_tabs { BrowserTab, css, wait }
+import ../playing { bowl, go_to, open_stall, settle, take_aim }
 
 with test_tabs
 
-fn win_monday(tab: BrowserTab) {
-  throws = [(1, 350, -60), (1, 450, 30), (2, 50, 18), (0, 350, 30), (0, 350, 12)]
+fn line_up_winning_throw(tab: BrowserTab) {
+  throws = [(1, 350, -60), (1, 450, 30), (2, 50, 18), (0, 350, 30)]
   for (slot, stand, angle) in throws { bowl(tab, slot, stand, angle) }
+
+  take_aim(tab, 0, 350, 12)
+}
+
+fn win_monday(tab: BrowserTab) {
+  line_up_winning_throw(tab)
+  tab.click("Bowl")
+  settle(tab)
 }
 
 // Makes one sale, and then wastes the other six bolts on a basket.
@@ -51,6 +59,16 @@ test "the best result outlasts a reload and a worse day" {
   tab.click(css(".day-picker"))
   expect tab.name_of(css("[role=option]:nth-child(1) .stars")) == "3 of 3 stars"
   expect tab.count(css("[role=option] .earned")) == 3
+}
+
+test "a win is kept though the player looks at another tab while the last bolt rolls" {
+  tab = open_stall()
+  line_up_winning_throw(tab)
+  tab.click("Bowl")
+  tab.hide()
+  wait(10m)
+  tab.reload()
+  expect tab.texts(css(".day-picker")) == ["Tuesday"]
 }
 
 test "the page opens on the first day that has fewer than two stars" {
