@@ -3,17 +3,10 @@ import ../playing { bowl, go_to, open_stall, settle, take_aim }
 
 with test_tabs
 
-fn line_up_winning_throw(tab: BrowserTab) {
-  throws = [(1, 350, -60), (1, 450, 30), (2, 50, 18), (0, 350, 30)]
-  for (slot, stand, angle) in throws { bowl(tab, slot, stand, angle) }
-
-  take_aim(tab, 0, 350, 12)
-}
+const winning_throws = [(1, 350, -60), (1, 450, 30), (2, 50, 18), (0, 350, 30), (0, 350, 12)]
 
 fn win_monday(tab: BrowserTab) {
-  line_up_winning_throw(tab)
-  tab.click("Bowl")
-  settle(tab)
+  for (slot, stand, angle) in winning_throws { bowl(tab, slot, stand, angle) }
 }
 
 // Makes one sale, and then wastes the other six bolts on a basket.
@@ -63,12 +56,36 @@ test "the best result outlasts a reload and a worse day" {
 
 test "a win is kept though the player looks at another tab while the last bolt rolls" {
   tab = open_stall()
-  line_up_winning_throw(tab)
+  for (slot, stand, angle) in winning_throws[..4] { bowl(tab, slot, stand, angle) }
+
+  take_aim(tab, 0, 350, 12)
   tab.click("Bowl")
   tab.hide()
   wait(10m)
   tab.reload()
   expect tab.texts(css(".day-picker")) == ["Tuesday"]
+}
+
+test "however a day ends, its result is saved as the last bolt is thrown, and no sooner" {
+  set_time_limit(120s)
+
+  // These throws win Monday, and run out of bolts on the other two.
+  tab = open_stall()
+  go_to(tab, each("Monday", "Wednesday", "Night market"))
+  var throws = 0
+  while tab.count(css(".closing")) == 0 {
+    expect tab.stored(:local, "wax-prints.records") is none
+    (slot, stand, angle) = winning_throws[throws % 5]
+    take_aim(tab, min(slot, tab.count(css(".bolt")) - 1), stand, angle)
+    tab.click("Bowl")
+    saved_at_once = tab.stored(:local, "wax-prints.records")
+    settle(tab)
+    expect tab.stored(:local, "wax-prints.records") == saved_at_once
+    throws += 1
+  }
+
+  [_, _, _, takings, best] = tab.texts(css(".closing dd")) else panic("there's a best result")
+  expect best == takings
 }
 
 test "the page opens on the first day that has fewer than two stars" {
