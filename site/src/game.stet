@@ -90,6 +90,10 @@ pub action bowl() {
   skip if running
 
   if @market.is_over() { return }
+
+  // A result is saved before its throw is shown, since the player may not stay to watch.
+  outcome = @market.after(@slot, @aim)
+  if outcome.is_over() { records.enter(@day, outcome) }
   hint.forget()
   @history.record(this_turn())
   @market.bowl(@slot, @aim)
@@ -97,7 +101,6 @@ pub action bowl() {
   @is_aiming = false
   await motion.roll_out(@market.pile.layers.last() else panic("a strip has just been laid"))
   await make_sales()
-  if @market.is_over() { records.enter(@day, @market) }
 }
 
 fn make_sales() {
