@@ -37,3 +37,10 @@ test "the night market is dealt afresh on each visit" {
   go_to(tab, "Night market")
   expect tab.screen() != first_night and tab.texts(css(".takings")) == ["Takings 0 F"]
 }
+
+test "the browser asks before a reload loses a day that's under way" {
+  tab = open_stall()
+  bowl(tab, 0, 400, 0)
+  tab.reload()
+  expect tab.browser_messages() == ["Leave site?"]
+}
