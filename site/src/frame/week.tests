@@ -44,3 +44,29 @@ test "the browser asks before a reload loses a day that's under way" {
   tab.reload()
   expect tab.browser_messages() == ["Leave site?"]
 }
+
+type Progress = untouched | rolling | under_way | taken_back | closed
+type WayOut = another_day | start_over | reload
+
+test "every way out of a day asks first, just when there are throws to lose" {
+  set_time_limit(120s)
+  progress = each(Progress.all)
+  tab = open_stall()
+  match progress {
+    :untouched => {}
+    :rolling => tab.click("Bowl")
+    :under_way | :taken_back => bowl(tab, 0, 715, 0)
+    :closed => for _ in 0..7 { bowl(tab, 0, 715, 0) }
+  }
+
+  if progress == :taken_back { tab.press("z") }
+  if progress == :closed { tab.press("escape") }
+  match each(WayOut.all) {
+    :another_day => go_to(tab, "Tuesday")
+    :start_over => if tab.is_enabled("Start the day over") { tab.click("Start the day over") }
+    :reload => tab.reload()
+  }
+
+  was_asked = tab.is_visible("Pack up the stall?") or tab.browser_messages() == ["Leave site?"]
+  expect was_asked == (progress is :rolling | :under_way)
+}
