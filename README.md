@@ -74,8 +74,9 @@ checked at run time.
   target as well wins three. Hints and throws that are taken back cost nothing.
 - Areas are shown rounded down, so a figure never looks like enough when it isn't.
 - A slider or a scrolling row that has the focus keeps the arrow keys, which otherwise aim and bowl.
-- The browser keeps each day's best result and whether sound is on. It doesn't keep a day that's
-  under way. The page opens on the first day that has fewer than two stars.
+- The browser keeps each day's best result, from the moment of its last throw, and whether sound is
+  on. It doesn't keep a day that's under way, so it asks before you leave one. The page opens on the
+  first day that has fewer than two stars.
 
 ## The code
 

@@ -39,6 +39,7 @@ var history = History<Turn>.new()
 pub live prints = print.generate(@seed)
 pub live has_begun = @history.can_undo()
 pub live has_closed = @market.is_over() and not bowl.running
+pub live is_under_way = @has_begun and not @has_closed
 pub live can_bowl = not @market.is_over() and not bowl.running
 
 pub live planned: Strip? = if @can_bowl and @is_aiming {

@@ -1,4 +1,5 @@
-// Moving between the days of the market week.
+// Moving between the days of the market week, without losing one by accident.
+import router
 import widgets/dialog
 import widgets/menus
 import ../game
@@ -45,8 +46,14 @@ pub action ask_to_start_over() {
   if await may_clear_floor("Start over") { game.start_over() }
 }
 
+task ask_before_leaving {
+  run while game.is_under_way
+
+  await router.ask_before_leaving("Pack up the stall?")
+}
+
 fn may_clear_floor(take accept: Text) -> Bool {
-  if not game.has_begun or game.has_closed { return true }
+  if not game.is_under_way { return true }
   await dialog.confirm(
     "Pack up the stall?",
     detail: "The throws that you've made today will be lost.",
