@@ -1,5 +1,5 @@
-import test_tabs { css, open_tab }
-import ./playing { go_to, open_stall }
+import test_tabs { BrowserTab, css, open_tab }
+import ./playing { bowl, go_to, open_stall, take_aim }
 
 with test_tabs
 
@@ -21,6 +21,27 @@ test "it fits a phone, a tablet and a laptop" {
   expect (stage.height - stage.width * 702.0 / 836.0).abs() < 1.0
   bolt = tab.bounding_box(css(".bolt:first-child"))
   expect max(stage.y + stage.height, bolt.y + bolt.height) <= F64(height)
+}
+
+// Brings the takings to six digits, and gives a customer figures as long as they can be.
+fn show_long_figures(tab: BrowserTab) {
+  go_to(tab, "Friday")
+  throws = [
+    (0, 350, 48), (1, 350, 48), (2, 350, -42), (0, 250, -30), (2, 150, 42), (2, 350, -42),
+    (2, 350, 48),
+  ]
+  for (slot, stand, angle) in throws { bowl(tab, slot, stand, angle) }
+
+  take_aim(tab, 0, 250, 48)
+  expect tab.texts(css(".takings b, .figures"))[..2] == ["136,000 F", "11.8 of 14 m² → 14.2 ✓"]
+}
+
+test "a phone has room for the tick after a long forecast" {
+  set_time_limit(120s)
+  tab = open_stall()
+  tab.resize(360, 740)
+  show_long_figures(tab)
+  expect not tab.overflows_horizontally(css(".customer"))
 }
 
 test "nothing that's pressed at random breaks it" {
