@@ -36,12 +36,17 @@ fn show_long_figures(tab: BrowserTab) {
   expect tab.texts(css(".takings b, .figures"))[..2] == ["136,000 F", "11.8 of 14 m² → 14.2 ✓"]
 }
 
-test "a phone has room for the tick after a long forecast" {
-  set_time_limit(120s)
+test "the longest figures push nothing out of its box, at any width from 320 pixels up" {
+  set_time_limit(5m)
   tab = open_stall()
-  tab.resize(360, 740)
   show_long_figures(tab)
-  expect not tab.overflows_horizontally(css(".customer"))
+
+  // The layout changes between 832 and 833.
+  for width in [320, 340, 360, 390, 430, 832, 833, 1366] {
+    tab.resize(width, 740)
+    boxes = ["html", "header", "main", "section", ".customer", ".figures", ".commentary"]
+    expect boxes.filter(box => tab.overflows_horizontally(css(box))) == []
+  }
 }
 
 test "nothing that's pressed at random breaks it" {
