@@ -24,7 +24,7 @@ main {
 
 @media (max-width: 52rem) {
   .page { --bunting-height: 0.7rem; max-width: max(26rem, 62dvh); padding: 0.8rem 0.6rem 0.5rem }
-  header { display: grid; grid-template: ". toolbar" / 1fr auto; gap: 0.1rem 0 }
+  header { display: grid; grid-template: ". toolbar" / minmax(0, 1fr) auto; gap: 0.1rem 0.3rem }
   h1 { font-size: 1rem }
   .toolbar { grid-area: toolbar; justify-self: end }
   main { grid-template: "customers" "floor" "bolts" / minmax(0, 1fr) }

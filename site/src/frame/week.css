@@ -1,2 +1,2 @@
-.day-picker { width: 9.5rem; min-width: 0; font-weight: 600 }
+.day-picker { width: 9.5rem; min-width: 0; max-width: 100%; font-weight: 600 }
 .title { flex: 1 }

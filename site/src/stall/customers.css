@@ -45,5 +45,6 @@ small { margin-left: 0.2rem; color: var(--muted-foreground); font: 400 0.8rem va
   .portrait { grid-row: 1 }
   h3 { align-self: center; font-size: 0.78rem }
   .gauge, .figures { grid-column: 1 / -1 }
-  .figures { align-items: center; font-size: 0.66rem; white-space: nowrap }
+  .figures { flex-wrap: wrap; align-content: center; font-size: 0.66rem; line-height: 1.05; white-space: nowrap }
+  .forecast { margin-left: auto }
 }
