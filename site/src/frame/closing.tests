@@ -54,6 +54,25 @@ test "the best result outlasts a reload and a worse day" {
   expect tab.count(css("[role=option] .earned")) == 3
 }
 
+test "a better result replaces the one that's saved, and leaves the other days' alone" {
+  tab = open_stall()
+  by_day = `{"monday":{"stars":1,"takings":24000},"friday":{"stars":2,"takings":1}}`
+  tab.store(:local, "wax-prints.records", `{"by_day":` + by_day + `}`)
+  win_monday(tab)
+  expect tab.texts(css(".closing dd.muted")) == ["65,000 F"]
+  tab.click("Play again")
+  tab.click(css(".day-picker"))
+  expect tab.count(css("[role=option] .earned")) == 3 + 2
+}
+
+test "a spare bolt can't be thrown once everybody is served" {
+  tab = open_stall()
+  win_monday(tab)
+  tab.press("escape")
+  tab.press_in(css("#stage"), "up")
+  expect tab.texts(css(".bolt")) == ["6 m", "5 m"]
+}
+
 test "a win is kept though the player looks at another tab while the last bolt rolls" {
   tab = open_stall()
   for (slot, stand, angle) in winning_throws[..4] { bowl(tab, slot, stand, angle) }

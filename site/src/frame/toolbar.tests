@@ -16,6 +16,21 @@ test "a throw can be taken back while it rolls, while it's being sold, or afterw
   expect tab.is_disabled("Take back the throw")
 }
 
+test "every throw of a day can be taken back, from the last to the first" {
+  tab = open_stall()
+  var screens = List<Text>()
+  for (slot, stand, angle) in [(1, 350, -60), (1, 450, 30), (2, 50, 18)] {
+    take_aim(tab, slot, stand, angle)
+    screens.push(tab.texts(css(".takings, main")).join("\n"))
+    bowl(tab, slot, stand, angle)
+  }
+
+  for screen in reverse screens {
+    tab.click("Take back the throw")
+    expect tab.texts(css(".takings, main")).join("\n") == screen
+  }
+}
+
 test "starting over brings back the morning's floor, and the day can be played again" {
   tab = open_stall()
   bowl(tab, 0, 400, 0)
@@ -23,6 +38,7 @@ test "starting over brings back the morning's floor, and the day can be played a
   tab.click("Start the day over")
   tab.click("Start over")
   expect tab.texts(css(".takings b")) == ["0 F"] and strips(tab, "width") == ["600", "600"]
+  expect tab.is_disabled("Take back the throw")
   bowl(tab, 0, 400, 0)
   expect tab.texts(css(".takings b")) == ["12,000 F"]
 }

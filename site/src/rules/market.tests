@@ -1,3 +1,4 @@
+import ./days { Day }
 import ./vector { Vector }
 
 const red = 0
@@ -76,4 +77,14 @@ test "a sale brings two bolts from the storeroom, while it has them" {
   expect market.bolts == [bolt(red, 2), bolt(red, 3)]
   play_from(edit market, [400.0])
   expect market.bolts == [bolt(red, 3), bolt(red, 4)]
+}
+
+test "at night each customer wants more than the last, and 42 sales each earn two bolts" (
+  seed: Int,
+) {
+  night = Day.night.open(seed)
+  for place in 1..night.line.size { expect night.line[place].wants > night.line[place - 1].wants }
+
+  // The 43rd customer wants 47 of the floor's 48 m².
+  expect night.storeroom.size >= 42 * 2 and night.line[42].wants == 47 * 400
 }
