@@ -1,6 +1,8 @@
 // How close a count of spots comes to the true area.
+import random
 import ./aim { Aim }
 import ./course { Panel }
+import ./days { Day }
 import ./pile { Pile }
 import ./strip { Bolt, unroll }
 
@@ -86,6 +88,7 @@ fn part_under(panel: Panel, corners: [Vector]) -> List<Vector> {
 
 // The square meters of a convex shape that none of these panels covers.
 fn uncovered_area(corners: [Vector], panels: [Panel]) -> F64 {
+  if corners.is_empty() { return 0.0 }
   if panels.first() is some(panel) {
     return uncovered_area(corners, panels[1..])
       - uncovered_area(part_under(panel, corners), panels[1..])
@@ -100,13 +103,13 @@ fn uncovered_area(corners: [Vector], panels: [Panel]) -> F64 {
 }
 
 // What `counted_area` should be, worked out from the panels' outlines and with no spots.
-fn true_area(aim: Aim, length: Int) -> F64 {
+fn true_area(aim: Aim, length: Int, later_cloth: [Panel] = []) -> F64 {
   room = [Vector(0.0, 0.0), Vector(800.0, 0.0), Vector(800.0, 600.0), Vector(0.0, 600.0)]
   panels = course.panels(aim, F64(length))
   var area = 0.0
   for i, panel in panels {
     if panel.folds % 2 == 0 {
-      area += uncovered_area(part_under(panel, room), panels[i + 1..])
+      area += uncovered_area(part_under(panel, room), panels[i + 1..] + later_cloth)
     }
   }
 
@@ -132,4 +135,33 @@ type Length = Int where 0 <= it <= 1800
 test "any strip is counted to within 0.15 m²" (stand: Stand, turn: HalfDegrees, length: Length) {
   aim = Aim(F64(stand), F64(turn) / 2.0)
   expect counted_area(aim, length).is_near(true_area(aim, length), 0.15)
+}
+
+fn true_areas(pile: Pile) -> List<F64> {
+  var areas = List.filled(strip.print_count, 0.0)
+  for level, layer in pile.layers {
+    later_cloth = pile.layers[level + 1..].flat_map(above => above.strip.panels())
+    areas[layer.strip.bolt.print] += true_area(
+      layer.strip.aim,
+      layer.strip.length,
+      later_cloth: later_cloth,
+    )
+  }
+
+  areas
+}
+
+test "each print is counted to within 0.15 m² as strips pile up, in 70 days of random throws" {
+  set_time_limit(120s)
+  day = each(Day.all)
+  for seed in 0..10 {
+    var rng = random.new(seed), market = day.open(seed)
+    while not market.is_over() {
+      market.play(0, Aim(F64(rng.between(50, 750)), F64(rng.between(-160, 160)) / 2.0))
+      counted = market.pile.print_areas()
+      for print, area in true_areas(market.pile) {
+        expect (F64(counted[print]) / 400.0).is_near(area, 0.15)
+      }
+    }
+  }
 }
