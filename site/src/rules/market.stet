@@ -171,6 +171,11 @@ pub fn Market.play(edit self, slot: Int, aim: Aim) {
   // Nobody who sees enough is left waiting at the stall.
   claim every customer in @at_stall() { not @is_satisfied(customer) }
 
+  // Just the one bolt is thrown, and a customer leaves only by buying.
+  claim @bolts + @storeroom == (old @bolts)[..slot] + (old @bolts)[slot + 1..] + old @storeroom
+  claim @pile.throws == old @pile.throws + 1
+  claim @line.size + @sales.size == old @line.size + old @sales.size
+
   @bowl(slot, aim)
   while @sell() is not none {}
 }
