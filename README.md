@@ -18,11 +18,18 @@ It's written in Stet, whose pages are experimental, and it has been tried only i
 
 ## Questions that the spec leaves open
 
-- **Which strip is sold?** The lowest one of her print that the customer can see any of.
+- **Which strip is sold?** The lowest one of her print that the customer can see any of. One spot,
+  25 cm², is enough, so she may buy a strip that the player had taken to be buried.
 - **Is too much cloth ever wrong?** No. "The right amount" is taken to mean at least what she wants.
 - **Who buys first?** The first satisfied customer of the three at the stall. The floor is judged
   once the bolt has stopped, and again after each sale. So if two want the same print, the first
   may leave too little for the second, whose forecast then has a full bar but no ✓.
+- **Must area be exact?** It's counted by spots. So a strip of 5.4 m² may read 5.3, and a throw
+  that's within about 0.1 m² of what she wants can go either way. The forecast shows which.
+- **Does the roll that a basket leaves cover cloth?** No. It's drawn over the cloth, but it neither
+  counts as area nor hides any.
+- **Should a day that's under way be kept?** It isn't, and it earns no star or best result until it
+  ends. The browser asks before you leave one, but a phone may close a tab without asking.
 
 ## The rules, and what's proved
 
@@ -49,15 +56,18 @@ The proofs stop at the geometry and at the page. These are only tested:
   folded shape holds just as much cloth as unrolled, and where a roll touches a basket. Sides and
   baskets are compared with a plain model, rules/model.tests, through four folds.
 - **How close a count of spots is to the true area.** A flat strip that's alone is within 0.05 m²,
-  which is tried for every stand, angle and length. A folded one is within 0.15 m² on all that were
-  tried, which is a sample. The count can be over as well as under. No figure is promised for strips
-  that overlap, since each edge in view adds an error of its own.
+  which is tried for every stand, angle and length. A folded one, and each print in a pile, is within
+  0.15 m² on the sample that's tested. That isn't a limit for piles, since each edge in view adds an
+  error of its own. The count can be over as well as under.
 - **That the page draws what customers count.** For a few throws, the cloth and the guide are read
   back and compared with the model at every spot. Chromium is asked what lies at some 60 points, on
-  the floor and beyond a wall. The ✓ is tried at just enough, and at one spot less.
+  the floor and beyond a wall.
+- **That a ✓ means a sale.** It's tried at just enough, at one spot less, and with two customers who
+  want one print. Somebody who'll see enough only after another sale gets none.
 - **That the page makes every sale that's due,** by a `tested claim` after each event in its tests.
 - **The rest:** a bolt's thinning and speeding up, the areas shown while cloth is moving, that three
-  stars can be won on each set day, the prints, the hints, the controls and the saved results.
+  stars can be won on each set day, when a day ends, the prints, the hints, the controls and the
+  saved results.
 
 No test looks at pixels or listens to the sounds. It isn't proved that nothing panics. An index, a
 sum or a `require` that the compiler can't settle, such as that the bolt to throw is at hand, is
@@ -67,16 +77,16 @@ checked at run time.
 
 - The floor is 8 by 6 m, with a wall on every side, and cloth is 90 cm wide.
 - Cloth sells at 2,000 F a meter, by the whole 10 cm that unrolled. What a basket leaves on the bolt
-  isn't paid for, and that roll neither counts as area nor hides any.
+  isn't paid for.
 - The second sale on one throw earns 5,000 F more, the third 10,000 F, and so on. Once everybody is
   served, each spare bolt earns 5,000 F.
 - Serving at least half of the customers wins one star, serving all wins two, and reaching the day's
   target as well wins three. Hints and throws that are taken back cost nothing.
 - Areas are shown rounded down, so a figure never looks like enough when it isn't.
+- Holding a key down makes or takes back only one throw.
 - A slider or a scrolling row that has the focus keeps the arrow keys, which otherwise aim and bowl.
 - The browser keeps each day's best result, from the moment of its last throw, and whether sound is
-  on. It doesn't keep a day that's under way, so it asks before you leave one. The page opens on the
-  first day that has fewer than two stars.
+  on. The page opens on the first day that has fewer than two stars.
 
 ## The code
 
