@@ -56,9 +56,9 @@ The proofs stop at the geometry and at the page. These are only tested:
   folded shape holds just as much cloth as unrolled, and where a roll touches a basket. Sides and
   baskets are compared with a plain model, rules/model.tests, through four folds.
 - **How close a count of spots is to the true area.** A flat strip that's alone is within 0.05 m²,
-  which is tried for every stand, angle and length. A folded one, and each print in a pile, is within
-  0.15 m² on the sample that's tested. That isn't a limit for piles, since each edge in view adds an
-  error of its own. The count can be over as well as under.
+  which is tried for every stand, angle and length. A folded one, and each print in a pile, is
+  within 0.15 m² on the sample that's tested. That isn't a limit for piles, since each edge in view
+  adds an error of its own. The count can be over as well as under.
 - **That the page draws what customers count.** For a few throws, the cloth and the guide are read
   back and compared with the model at every spot. Chromium is asked what lies at some 60 points, on
   the floor and beyond a wall.

@@ -171,7 +171,7 @@ pub fn Market.play(edit self, slot: Int, aim: Aim) {
   // Nobody who sees enough is left waiting at the stall.
   claim every customer in @at_stall() { not @is_satisfied(customer) }
 
-  // Just the one bolt is thrown, and a customer leaves only by buying.
+  // Just the one bolt is thrown, and there are as many sales as customers who leave.
   claim @bolts + @storeroom == (old @bolts)[..slot] + (old @bolts)[slot + 1..] + old @storeroom
   claim @pile.throws == old @pile.throws + 1
   claim @line.size + @sales.size == old @line.size + old @sales.size
