@@ -48,10 +48,19 @@ test "a third wall turns it onto its back again, over the cloth that was face up
   expect cloth.last()?.folds == 4
 }
 
+// All of a strip's cloth, whether or not it shows, in squares of 10 cm. Each has four spots.
+fn squares_of_cloth(aim: Aim, meters: Int) -> F64 {
+  cloth = panels(aim, F64(meters * 100))
+  spots = List.filled_by(floor.spot_count, spot => floor.spot_position(spot))
+  F64(spots.sum(point => cloth.count(panel => panel.covers(point)))) / 4.0
+}
+
+// This strip's edges line up with the points of `grid`, which is too coarse to measure it.
+expect squares_of_cloth(Aim(475.0, -44.0), 5).is_near(450.0, 5.0)
+
 test "folding neither makes cloth nor loses any" (stand: Stand, angle: Angle, meters: Meters) {
-  cloth = panels(Aim(F64(stand), F64(angle)), F64(meters * 100))
-  squares = grid().sum(point => cloth.count(panel => panel.covers(point)))
-  expect F64(squares).is_near(F64(meters * 90), 10.0 + F64(meters * 2))
+  squares = squares_of_cloth(Aim(F64(stand), F64(angle)), meters)
+  expect squares.is_near(F64(meters * 90), 10.0 + F64(meters * 2))
 }
 
 test "the nearest basket in the way stops the bolt" {
