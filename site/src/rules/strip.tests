@@ -38,6 +38,10 @@ test "every basket is within the walls, and clear of where a bolt is set down" (
   }
 }
 
+fn model_side(lie: Lie, place: Vector) -> Side? {
+  lie.walls_met(place.x, place.y).map(count => if count % 2 == 0 { Side.face } else { :back })
+}
+
 // Compares a strip with the model at every spot, and gives the most walls that any of it has met.
 fn compare_sides(stand: Int, angle: F64, length: Int) -> Int {
   strip = unroll(Bolt { print: 0, length }, Aim(F64(stand), angle), [])
@@ -45,9 +49,16 @@ fn compare_sides(stand: Int, angle: F64, length: Int) -> Int {
   var most_walls = 0
   for spot in 0..floor.spot_count {
     place = floor.spot_position(spot)
-    walls = lie.walls_met(place.x, place.y)
-    expect strip.side_at(spot) == walls.map(count => if count % 2 == 0 { Side.face } else { :back })
-    most_walls = max(most_walls, walls else 0)
+    along = (place - strip.aim.start()).dot(strip.aim.heading())
+    if along.abs() < 1e-12 {
+      // A spot that's exactly where the cloth begins belongs as much to one side as to the other.
+      hair = strip.aim.heading() * 1e-9
+      expect [model_side(lie, place - hair), model_side(lie, place + hair)].has(strip.side_at(spot))
+    } else {
+      expect strip.side_at(spot) == model_side(lie, place)
+    }
+
+    most_walls = max(most_walls, lie.walls_met(place.x, place.y) else 0)
   }
 
   most_walls
@@ -59,6 +70,9 @@ test "the longest bolt shows the model's side at every spot, through three or fo
   expect compare_sides(350, 48.0, 1800) == 4
   expect compare_sides(750, 5.0, 1800) == 4
 }
+
+// At 45°, the edge where a strip begins can run exactly through a spot.
+expect compare_sides(501, 45.0, 1800) == 4
 
 type Stand = Int where 50 <= it <= 750
 type HalfDegrees = Int where -160 <= it <= 160
