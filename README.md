@@ -18,18 +18,31 @@ It's written in Stet, whose pages are experimental, and it has been tried only i
 
 ## Questions that the spec leaves open
 
-- **Which strip is sold?** The lowest one of her print that the customer can see any of. One spot,
-  25 cm², is enough, so she may buy a strip that the player had taken to be buried.
 - **Is too much cloth ever wrong?** No. "The right amount" is taken to mean at least what she wants.
 - **Who buys first?** The first satisfied customer of the three at the stall. The floor is judged
   once the bolt has stopped, and again after each sale. So if two want the same print, the first
   may leave too little for the second, whose forecast then has a full bar but no ✓.
-- **Must area be exact?** It's counted by spots. So a strip of 5.4 m² may read 5.3, and a throw
-  that's within about 0.1 m² of what she wants can go either way. The forecast shows which.
-- **Does the roll that a basket leaves cover cloth?** No. It's drawn over the cloth, but it neither
-  counts as area nor hides any.
-- **Should a day that's under way be kept?** It isn't, and it earns no star or best result until it
-  ends. The browser asks before you leave one, but a phone may close a tab without asking.
+
+## Rules that the owner has settled
+
+- **A sliver is enough to pick the strip that's sold.** It's the lowest one of her print that the
+  customer can see any of. One spot, 25 cm², will do, so she may buy a strip that the player had
+  taken to be buried.
+- **Area is counted by spots, and shown rounded down.** So a strip of 5.4 m² may read 5.3, and a
+  throw that's within about 0.1 m² of what she wants can go either way, or a little more in a deep
+  pile. The forecast shows which, and a figure never looks like enough when the count isn't.
+- **A roll that's left at a basket neither counts nor hides cloth.** It's drawn over up to about
+  0.2 m² of its own strip, which still counts.
+- **A day that's under way is kept,** from the moment that each throw is let go. The page reopens on
+  it, with every throw and sale finished, and the throws can still be taken back one by one.
+  - One day is kept at most. Only a throw, taking one back, or packing up a day that's under way
+    changes it. The last tab to do one of those decides it, whole, and no open tab's game changes.
+  - Nothing is kept once the day ends, is packed up, or has every throw taken back. Taking back a
+    day's last throw keeps it again. A day earns no star or best result until it ends.
+  - Changing the day and starting over ask first. The browser asks before you leave only if the day
+    couldn't be saved.
+  - A kept day that can't be read, or couldn't have been played, is ignored whole. The best results
+    are saved apart from it.
 
 ## The rules, and what's proved
 
@@ -82,11 +95,13 @@ checked at run time.
   served, each spare bolt earns 5,000 F.
 - Serving at least half of the customers wins one star, serving all wins two, and reaching the day's
   target as well wins three. Hints and throws that are taken back cost nothing.
-- Areas are shown rounded down, so a figure never looks like enough when it isn't.
 - Holding a key down makes or takes back only one throw.
 - A slider or a scrolling row that has the focus keeps the arrow keys, which otherwise aim and bowl.
 - The browser keeps each day's best result, from the moment of its last throw, and whether sound is
-  on. The page opens on the first day that has fewer than two stars.
+  on. If no day is kept, the page opens on the first that has fewer than two stars.
+- Starting a night over keeps its deal. "Play again", or coming from another day, deals a new one.
+- A phone that's held sideways shows the floor, the customers' figures, the bolts at hand and Bowl
+  together. The rest may need scrolling.
 
 ## The code
 
