@@ -55,3 +55,11 @@ test "nothing that's pressed at random breaks it" {
   tab.set_frame_rate(4)
   tab.run_random_steps(80)
 }
+
+test "on a phone held sideways, the floor and Bowl show together" {
+  (width, height) = each((844, 390), (667, 375))
+  tab = open_stall()
+  tab.resize(width, height)
+  (stage, button) = (tab.bounding_box(css("#stage")), tab.bounding_box("Bowl"))
+  expect max(stage.y + stage.height, button.y + button.height) <= F64(height)
+}
