@@ -1,5 +1,5 @@
 import test_tabs { BrowserTab, css, open_tab }
-import ./playing { bowl, go_to, open_stall, take_aim }
+import ./playing { bowl, go_to, open_stall, settle, take_aim }
 
 with test_tabs
 
@@ -36,6 +36,11 @@ fn show_long_figures(tab: BrowserTab) {
   expect tab.texts(css(".takings b, .figures"))[..2] == ["136,000 F", "11.8 of 14 m² → 14.2 ✓"]
 }
 
+fn spilling(tab: BrowserTab) -> List<Text> {
+  boxes: List<Text> = ["html", "header", "main", "section", ".customer", ".figures", ".commentary"]
+  boxes.filter(box => tab.overflows_horizontally(css(box)))
+}
+
 test "the longest figures push nothing out of its box, at any width from 320 pixels up" {
   set_time_limit(5m)
   tab = open_stall()
@@ -44,8 +49,70 @@ test "the longest figures push nothing out of its box, at any width from 320 pix
   // The layout changes between 832 and 833.
   for width in [320, 340, 360, 390, 430, 832, 833, 1366] {
     tab.resize(width, 740)
-    boxes = ["html", "header", "main", "section", ".customer", ".figures", ".commentary"]
-    expect boxes.filter(box => tab.overflows_horizontally(css(box))) == []
+    expect spilling(tab) == []
+  }
+}
+
+// Two common phones, a small and a large one, and two whose browser's bars take some of the height.
+const sideways_phones = [(844, 390), (667, 375), (568, 320), (932, 430), (667, 331), (915, 320)]
+
+// What a player needs to see for a throw, and how many there are of each.
+const needed_to_throw = [
+  ("#stage", 1), (".seller", 1), (".customer", 3), (".figures", 3), (".bolt", 3),
+  (".controls button", 1),
+]
+
+fn out_of_sight(tab: BrowserTab, width: Int, height: Int) -> List<Text> {
+  var missing = List<Text>()
+  for (part, count) in needed_to_throw {
+    in_window = tab.bounding_boxes(css(part)).count(box => {
+      0.0 <= box.x
+        and box.x + box.width <= F64(width)
+        and 0.0 <= box.y
+        and box.y + box.height <= F64(height)
+    })
+
+    if in_window != count { missing.push(part) }
+  }
+
+  missing
+}
+
+test "any phone held sideways shows all that a throw needs, and aims where it's pressed" {
+  set_time_limit(5m)
+  tab = open_stall()
+  go_to(tab, each("Saturday", "Night market"))
+  for (width, height) in sideways_phones {
+    tab.resize(width, height)
+    settle(tab)
+    expect out_of_sight(tab, width, height) == []
+    expect tab.bounding_box(css("#stage")).width >= 300.0
+
+    // She stands at (400, 550), so these are 45° to her left and to her right.
+    tab.finger_down(css("#stage"), 100.0, 250.0)
+    expect tab.value("Aim") == "-45"
+    tab.finger_move(css("#stage"), 750.0, 200.0)
+    expect tab.value("Aim") == "45"
+    tab.finger_up()
+    settle(tab)
+    expect out_of_sight(tab, width, height) == [] and tab.is_enabled("Take back the throw")
+    tab.press("z")
+  }
+}
+
+test "the longest figures and their tick fit any phone held sideways" {
+  set_time_limit(5m)
+  tab = open_stall()
+  show_long_figures(tab)
+  for (width, height) in sideways_phones {
+    tab.resize(width, height)
+    expect spilling(tab) == [] and out_of_sight(tab, width, height) == []
+
+    // A card cuts off whatever falls below it.
+    cards = tab.bounding_boxes(css(".customer"))
+    for place, figures in tab.bounding_boxes(css(".figures")) {
+      expect figures.y + figures.height <= cards[place].y + cards[place].height
+    }
   }
 }
 
@@ -54,12 +121,4 @@ test "nothing that's pressed at random breaks it" {
   tab = open_stall()
   tab.set_frame_rate(4)
   tab.run_random_steps(80)
-}
-
-test "on a phone held sideways, the floor and Bowl show together" {
-  (width, height) = each((844, 390), (667, 375))
-  tab = open_stall()
-  tab.resize(width, height)
-  (stage, button) = (tab.bounding_box(css("#stage")), tab.bounding_box("Bowl"))
-  expect max(stage.y + stage.height, button.y + button.height) <= F64(height)
 }
