@@ -29,3 +29,21 @@ main {
   .toolbar { grid-area: toolbar; justify-self: end }
   main { grid-template: "customers" "floor" "bolts" / minmax(0, 1fr) }
 }
+
+/* A phone that's held sideways. The floor fills the height, if that leaves room for the stall. */
+@media (min-width: 35rem) and (max-height: 32rem) {
+  .page {
+    --floor-width: max(300px, min((100dvh - 4rem) * 1.19, 100vw - 16.5rem));
+    --bunting-height: 0.5rem;
+    max-width: calc(var(--floor-width) + 28rem);
+    padding: 0.6rem 0.5rem 0.5rem;
+  }
+
+  header { display: grid; grid-template: ". . toolbar" / minmax(0, 1fr) auto auto; gap: 0.3rem; margin-bottom: 0.25rem }
+  h1 { position: absolute; clip-path: inset(50%) }
+
+  main {
+    grid-template: "floor customers" auto "floor bolts" 1fr / var(--floor-width) minmax(0, 1fr);
+    gap: 0.25rem 0.5rem;
+  }
+}

@@ -56,36 +56,28 @@ test "the longest figures push nothing out of its box, at any width from 320 pix
 // Two common phones, a small and a large one, and two whose browser's bars take some of the height.
 const sideways_phones = [(844, 390), (667, 375), (568, 320), (932, 430), (667, 331), (915, 320)]
 
-// What a player needs to see for a throw, and how many there are of each.
-const needed_to_throw = [
-  ("#stage", 1), (".seller", 1), (".customer", 3), (".figures", 3), (".bolt", 3),
-  (".controls button", 1),
-]
-
+// The parts that a player needs for a throw, of which any isn't wholly in the window.
 fn out_of_sight(tab: BrowserTab, width: Int, height: Int) -> List<Text> {
-  var missing = List<Text>()
-  for (part, count) in needed_to_throw {
-    in_window = tab.bounding_boxes(css(part)).count(box => {
+  parts: List<Text> = ["#stage", ".seller", ".customer", ".figures", ".bolt", ".controls button"]
+  parts.filter(part => {
+    tab.count(css(part)) != tab.bounding_boxes(css(part)).count(box => {
       0.0 <= box.x
         and box.x + box.width <= F64(width)
         and 0.0 <= box.y
         and box.y + box.height <= F64(height)
     })
-
-    if in_window != count { missing.push(part) }
-  }
-
-  missing
+  })
 }
 
 test "any phone held sideways shows all that a throw needs, and aims where it's pressed" {
   set_time_limit(5m)
-  tab = open_stall()
+  tab = open_stall(is_touch_screen: each(true, false))
   go_to(tab, each("Saturday", "Night market"))
   for (width, height) in sideways_phones {
     tab.resize(width, height)
     settle(tab)
     expect out_of_sight(tab, width, height) == []
+    expect tab.texts(css(".figures")).size == 3 and tab.texts(css(".bolt")).size == 3
     expect tab.bounding_box(css("#stage")).width >= 300.0
 
     // She stands at (400, 550), so these are 45° to her left and to her right.
@@ -96,13 +88,14 @@ test "any phone held sideways shows all that a throw needs, and aims where it's 
     tab.finger_up()
     settle(tab)
     expect out_of_sight(tab, width, height) == [] and tab.is_enabled("Take back the throw")
+    expect tab.texts(css(".figures")).size == 3 and tab.texts(css(".bolt")).size == 3
     tab.press("z")
   }
 }
 
 test "the longest figures and their tick fit any phone held sideways" {
   set_time_limit(5m)
-  tab = open_stall()
+  tab = open_stall(is_touch_screen: true)
   show_long_figures(tab)
   for (width, height) in sideways_phones {
     tab.resize(width, height)

@@ -1,10 +1,13 @@
 // Steps and questions that the page's tests share.
-import test_tabs { BrowserTab, css, open_tab, wait }
+import test_tabs { BrowserTab, css, open_blank_tab, wait }
 
-// A test that makes a sound has to run in Chromium, which is slower.
-pub fn open_stall() -> BrowserTab {
-  tab = open_tab("/")
+// A test that makes a sound has to run in Chromium, which is slower. A touch screen gets
+// larger controls.
+pub fn open_stall(is_touch_screen: Bool = false) -> BrowserTab {
+  tab = open_blank_tab()
+  if is_touch_screen { tab.add_touch_screen() }
   tab.store(:local, "wax-prints.muted", "true")
+  tab.visit("/")
   tab
 }
 

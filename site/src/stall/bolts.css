@@ -29,3 +29,13 @@ section { display: grid; gap: 0.6rem; align-content: start }
   section { gap: 0.4rem }
   h2 { position: absolute; clip-path: inset(50%) }
 }
+
+/* On a phone that's held sideways, the bolts that are still to come go below Bowl. */
+@media (min-width: 35rem) and (max-height: 32rem) {
+  section { gap: 0.3rem }
+  h2 { position: absolute; clip-path: inset(50%) }
+  .at-hand { gap: 0.4rem; min-height: 2.75rem }
+  .bolt { grid-template-columns: 1fr auto; gap: 0.3rem; align-items: center; padding: 0.25rem; font-size: 0.8rem }
+  .bolt svg { height: 2.25rem }
+  .controls { grid-row: 2; grid-template-columns: 1fr 4.5rem; gap: 0 0.5rem }
+}

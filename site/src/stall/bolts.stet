@@ -31,7 +31,7 @@ view BoltButton(slot: Int, bolt: Bolt) {
     aria-pressed={slot == game.slot}
     on.click={game.pick_up(slot)}
   >
-    <svg viewBox="0 -26 104 52" aria-hidden="true">
+    <svg viewBox="0 -26 104 52" preserveAspectRatio="xMidYMid slice" aria-hidden="true">
       <rect y="-26" width="104" height="52" fill="url(#face-{bolt.print})"/>
     </svg>
     {meters(bolt.length)}

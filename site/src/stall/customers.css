@@ -48,3 +48,21 @@ small { margin-left: 0.2rem; color: var(--muted-foreground); font: 400 0.8rem va
   .figures { flex-wrap: wrap; align-content: center; font-size: 0.66rem; line-height: 1.05; white-space: nowrap }
   .forecast { margin-left: auto }
 }
+
+/* On a phone that's held sideways, the cards share the height that the header and the bolts leave. */
+@media (min-width: 35rem) and (max-height: 32rem) {
+  section { --card-height: clamp(2rem, (100dvh - 14.5rem) / 3, 3.2rem); gap: 0.25rem }
+  h2, small { position: absolute; clip-path: inset(50%); width: 1px; overflow: hidden }
+  .at-stall { grid-template: repeat(3, var(--card-height)) / minmax(0, 1fr); gap: 0.25rem }
+
+  .customer {
+    grid-template: 1fr 1fr / calc(var(--card-height) * 0.8) 3.6rem minmax(0, 1fr);
+    gap: 0 0.4rem;
+    padding: 0 0.5rem 0 0.3rem;
+  }
+
+  .portrait { grid-row: 1 / -1 }
+  h3 { align-self: end; font-size: 0.85rem; line-height: 1.1 }
+  .gauge { grid-column: 3; align-self: end; margin-bottom: 0.15rem; height: 0.65rem }
+  .figures { grid-column: 2 / -1; font-size: 0.85rem; line-height: 1.05 }
+}
