@@ -49,3 +49,17 @@ pub fn fills(tab: BrowserTab, item: Str, shape: Str) -> List<Text> {
 }
 
 pub fn faces(prints: [Int]) -> List<Text> { prints.map(print => "url(#face-{print})") }
+
+// The day as it's drawn, whatever is being aimed: its prints, baskets, pile, bolts, line and money.
+pub fn day_shown(tab: BrowserTab) -> List<Text> {
+  baskets = List.filled_by(tab.count(css(".basket")), i => {
+    tab.attribute(css(":nth-child({i + 1} of .basket)"), "transform") else ""
+  })
+
+  tab.texts(css(".day-picker, .takings, .customer h3, .seen, .bolt, .queue li"))
+    + baskets
+    + fills(tab, ".bolt", "rect")
+    + fills(tab, "[aria-label='Next up'] li", "rect")
+    + fills(tab, "[aria-label='In line'] li", "rect")
+    + ["fill", "width"].flat_map(attribute => strips(tab, attribute))
+}

@@ -85,6 +85,21 @@ test "a win is kept though the player looks at another tab while the last bolt r
   expect tab.texts(css(".day-picker")) == ["Tuesday"]
 }
 
+test "the result that's saved is for the bolt that was thrown, though it wasn't the first at hand" {
+  tab = open_stall()
+  go_to(tab, "Wednesday")
+  throws = [(1, 450, -42), (2, 50, 60), (2, 250, 42), (2, 750, -48), (1, 750, -54), (1, 550, -48)]
+  for (slot, stand, angle) in throws { bowl(tab, slot, stand, angle) }
+
+  take_aim(tab, 1, 750, -54)
+  tab.click("Bowl")
+  wait(300ms)
+  tab.reload()
+  expect tab.texts(css(".day-picker")) == ["Monday"]
+  expect tab.stored(:local, "wax-prints.records")
+    == `{"by_day":{"wednesday":{"stars":3,"takings":122000}}}`
+}
+
 test "however a day ends, its result is saved as the last bolt is thrown, and no sooner" {
   set_time_limit(120s)
 

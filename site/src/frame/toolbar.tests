@@ -1,5 +1,6 @@
 import test_tabs { css, wait }
-import ../playing { bowl, open_stall, settle, strips, take_aim }
+import ../playing { bowl, day_shown, go_to, open_stall, settle, strips, take_aim }
+import ../rules/days { Day }
 
 with test_tabs
 
@@ -41,4 +42,15 @@ test "starting over brings back the morning's floor, and the day can be played a
   expect tab.is_disabled("Take back the throw")
   bowl(tab, 0, 400, 0)
   expect tab.texts(css(".takings b")) == ["12,000 F"]
+}
+
+test "starting any day over brings back what it began with, and so a night keeps its deal" {
+  tab = open_stall()
+  go_to(tab, each(Day.all).title)
+  morning = day_shown(tab)
+  bowl(tab, 1, 300, 20)
+  expect day_shown(tab) != morning
+  tab.click("Start the day over")
+  tab.click("Start over")
+  expect day_shown(tab) == morning
 }

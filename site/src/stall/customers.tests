@@ -95,6 +95,16 @@ test "of two who want one print, the second gets no tick if the first will leave
   expect promised == ["Ama"]
 }
 
+test "a tick is for the bolt that's held" {
+  tab = open_stall()
+  take_aim(tab, 2, 400, 30)
+  expect tab.texts(css(".customer:nth-child(3) .figures span")) == ["5.4 of 8 m²", "→ 9.9 ✓"]
+  expect ticked(tab) == ["Akou"]
+  take_aim(tab, 1, 450, 30)
+  expect tab.texts(css(".customer:nth-child(2) .figures span")) == ["4.5 of 7 m²", "→ 9 ✓"]
+  expect ticked(tab) == ["Ayélé"]
+}
+
 fn at_stall(tab: BrowserTab) -> List<Text> { first_words(tab.texts(css(".customer"))) }
 
 fn smiling(tab: BrowserTab) -> List<Text> {
