@@ -129,7 +129,7 @@ pub fn open(chosen: Day) {
   start_over()
 }
 
-fn seed_for(chosen: Day) -> Int { chosen.seed else Random.below(1_000_000) }
+fn seed_for(chosen: Day) -> Int { chosen.seed else Random.below(days.night_deals) }
 
 pub fn start_over() {
   @history.clear()

@@ -19,6 +19,13 @@ pub table Day | title: Str     | seed: Int? | target: Int? | lesson: Str {
 
 pub fn Day.next(self) -> Day? { Day.all.get(Int(self) + 1) }
 
+// A day that has no seed of its own is given one below this.
+pub const night_deals = 1_000_000
+
+pub fn Day.can_have(self, seed: Int) -> Bool {
+  if @seed is some(own) { seed == own } else { 0 <= seed < night_deals }
+}
+
 // One star is for serving at least half of the customers, two for all, and three for reaching the
 // target too.
 pub fn stars(market: Market, target: Int) -> Int {
