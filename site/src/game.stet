@@ -1,13 +1,14 @@
 // The day that's being played.
-import extra/undo { History }
 import ./balafon
 import ./hint
+import ./kept
 import ./motion
 import ./prints/print
 import ./records
 import ./rules/aim { Aim }
 import ./rules/days { Day }
-import ./rules/market { Customer, Market, Sale }
+import ./rules/diary { Turn }
+import ./rules/market { Customer, Sale }
 import ./rules/strip { Strip }
 import ./rules/vector { Vector }
 
@@ -18,26 +19,26 @@ const names: List<Text> = [
 
 const straight_ahead = Aim(400.0, 0.0)
 
-pub var day = records.first_unfinished()
-pub var seed = seed_for(@day)
-pub var market = @day.open(@seed)
+// The day that was under way as the page opened, if there was one.
+var reopened = kept.reopen()
+
+pub var day = @reopened?.day else records.first_unfinished()
+pub var seed = @reopened?.seed else seed_for(@day)
+pub var market = @reopened?.market else @day.open(@seed)
+var history: List<Turn> = @reopened?.history else []
 
 // Which of the bolts at hand the seller is holding, and where she means to throw it.
 pub var slot = 0
-pub var aim = straight_ahead
+pub var aim = @history.last()?.aim else straight_ahead
 
 // After a throw, no guide is drawn over the fresh cloth until the player aims again.
-var is_aiming = true
+var is_aiming = @history.is_empty()
 
 // The sale that's being shown. It isn't in `market` until its strip has left the floor.
 pub var selling: Sale? = none
 
-data Turn { market: Market, slot: Int, aim: Aim }
-
-var history = History<Turn>.new()
-
 pub live prints = print.generate(@seed)
-pub live has_begun = @history.can_undo()
+pub live has_begun = not @history.is_empty()
 pub live has_closed = @market.is_over() and not bowl.running
 pub live is_under_way = @has_begun and not @has_closed
 pub live can_bowl = not @market.is_over() and not bowl.running
@@ -92,11 +93,17 @@ pub action bowl() {
 
   if @market.is_over() { return }
 
-  // A result is saved before its throw is shown, since the player may not stay to watch.
+  // A throw and its result are saved before it's shown, since the player may not stay to watch.
   outcome = @market.after(@slot, @aim)
-  if outcome.is_over() { records.enter(@day, outcome) }
+  @history.push(Turn { market: @market, slot: @slot, aim: @aim })
+  if outcome.is_over() {
+    records.enter(@day, outcome)
+    kept.forget()
+  } else {
+    kept.save(@day, @seed, @history)
+  }
+
   hint.forget()
-  @history.record(this_turn())
   @market.bowl(@slot, @aim)
   @slot = 0
   @is_aiming = false
@@ -116,11 +123,10 @@ fn make_sales() {
   }
 }
 
-fn this_turn() -> Turn { Turn { market: @market, slot: @slot, aim: @aim } }
-
 pub fn undo() {
-  var turn = this_turn()
-  if @history.undo(edit turn) { resume(turn) }
+  turn = @history.pop() else return
+  kept.save(@day, @seed, @history)
+  resume(turn)
 }
 
 pub fn open(chosen: Day) {
@@ -132,6 +138,8 @@ pub fn open(chosen: Day) {
 fn seed_for(chosen: Day) -> Int { chosen.seed else Random.below(days.night_deals) }
 
 pub fn start_over() {
+  // If this tab has no day under way, then what's kept is another tab's.
+  if @is_under_way { kept.forget() }
   @history.clear()
   resume(Turn { market: @day.open(@seed), slot: 0, aim: straight_ahead })
 }
