@@ -6,6 +6,9 @@ import ./rules/diary { Diary, Progress, Turn }
 
 const storage_key = "wax-prints.day"
 
+// Whether this tab's latest throws couldn't be saved.
+pub var has_failed = false
+
 pub fn reopen() -> Progress? {
   text = try Storage.get(:local, storage_key)
   (try json.try_decode<Diary>(text)).replay()
@@ -13,7 +16,13 @@ pub fn reopen() -> Progress? {
 
 pub fn save(day: Day, seed: Int, history: [Turn]) {
   if history.is_empty() { return forget() }
-  _ = Storage.set(:local, storage_key, json.encode(Diary(day, seed, history)))
+  @has_failed = not Storage.set(:local, storage_key, json.encode(Diary(day, seed, history)))
+
+  // An older copy would reopen on a day that the player didn't leave, with bolts given back.
+  if @has_failed { _ = Storage.set(:local, storage_key, none) }
 }
 
-pub fn forget() { _ = Storage.set(:local, storage_key, none) }
+pub fn forget() {
+  _ = Storage.set(:local, storage_key, none)
+  @has_failed = false
+}

@@ -17,7 +17,7 @@ test "the page reopens on a kept day, whose throws can be taken back one by one"
   left = tab.screen()
   tab.reload()
   expect tab.screen() == left and day_and_takings(tab) == ["Friday", "32,000 F"]
-  expect strips(tab, "width") == ["1800", "1700"]
+  expect tab.browser_messages() == [] and strips(tab, "width") == ["1800", "1700"]
   expect tab.texts(css(".bolt")) == ["14 m", "15 m", "14 m"]
   expect tab.texts(css(".customer .seen", showing: "11.2")) == ["11.2 of 13 m²"]
   expect tab.has_text(css(".customer", showing: "11.2"), "Ama")

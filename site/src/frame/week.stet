@@ -3,6 +3,7 @@ import router
 import widgets/dialog
 import widgets/menus
 import ../game
+import ../kept
 import ../records
 import ../rules/days { Day }
 import ../words { francs }
@@ -47,7 +48,7 @@ pub action ask_to_start_over() {
 }
 
 task ask_before_leaving {
-  run while game.is_under_way
+  run while kept.has_failed
 
   await router.ask_before_leaving("Pack up the stall?")
 }

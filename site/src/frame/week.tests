@@ -38,20 +38,38 @@ test "the night market is dealt afresh on each visit" {
   expect tab.screen() != first_night and tab.texts(css(".takings")) == ["Takings 0 F"]
 }
 
-test "the browser asks before a reload loses a day that's under way" {
+test "the browser asks before a reload loses a day that couldn't be saved" {
   tab = open_stall()
   bowl(tab, 0, 400, 0)
+  tab.set_storage_full(true)
+  bowl(tab, 0, 715, 0)
   tab.reload()
   expect tab.browser_messages() == ["Leave site?"]
+
+  // It doesn't reopen after the first throw, which would give back the second bolt.
+  expect tab.texts(css(".takings b")) == ["0 F"] and tab.is_disabled("Take back the throw")
+}
+
+test "once there's room again, the next throw saves the whole day, and the browser doesn't ask" {
+  tab = open_stall()
+  tab.set_storage_full(true)
+  bowl(tab, 0, 400, 0)
+  tab.set_storage_full(false)
+  bowl(tab, 0, 715, 0)
+  left = tab.screen()
+  tab.reload()
+  expect tab.browser_messages() == [] and tab.screen() == left
 }
 
 type Progress = untouched | rolling | under_way | taken_back | closed
-type WayOut = another_day | start_over | reload
+type WayOut = another_day | start_over | reload | reload_unsaved
 
 test "every way out of a day asks first, just when there are throws to lose" {
-  set_time_limit(120s)
+  set_time_limit(5m)
   progress = each(Progress.all)
+  way_out = each(WayOut.all)
   tab = open_stall()
+  tab.set_storage_full(way_out == :reload_unsaved)
   match progress {
     :untouched => {}
     :rolling => tab.click("Bowl")
@@ -61,12 +79,12 @@ test "every way out of a day asks first, just when there are throws to lose" {
 
   if progress == :taken_back { tab.press("z") }
   if progress == :closed { tab.press("escape") }
-  match each(WayOut.all) {
+  match way_out {
     :another_day => go_to(tab, "Tuesday")
     :start_over => if tab.is_enabled("Start the day over") { tab.click("Start the day over") }
-    :reload => tab.reload()
+    :reload | :reload_unsaved => tab.reload()
   }
 
   was_asked = tab.is_visible("Pack up the stall?") or tab.browser_messages() == ["Leave site?"]
-  expect was_asked == (progress is :rolling | :under_way)
+  expect was_asked == (way_out != :reload and progress is :rolling | :under_way)
 }
