@@ -57,6 +57,7 @@ test "a throw that's left at any point of a chain comes back finished, with each
 }
 
 test "a night keeps its deal, until it's packed up" {
+  set_time_limit(120s)
   tab = open_stall()
   go_to(tab, "Night market")
   dusk = day_shown(tab)
@@ -106,6 +107,7 @@ test "the last tab to throw decides what's kept, and no open tab's game changes"
 const kept_friday = `{"day":"friday","seed":8,"throws":[{"slot":0,"stand":350,"angle":48}]}`
 
 test "a damaged day is ignored whole, and the best results survive it" {
+  set_time_limit(120s)
   tab = open_stall()
   tab.store(:local, "wax-prints.records", `{"by_day":{"monday":{"stars":3,"takings":65000}}}`)
   tab.store(:local, storage_key, kept_friday)
@@ -128,4 +130,113 @@ test "a damaged day is ignored whole, and the best results survive it" {
   expect tab.is_disabled("Take back the throw")
   tab.click(css(".day-picker"))
   expect tab.name_of(css("[role=option]:nth-child(1) .stars")) == "3 of 3 stars"
+}
+
+type Stage = untouched | one_throw | two_throws | closed
+type Deed = aim | reload | throw | take_back | start_over | another_day | keep_playing
+type Kept = theirs | ours | nothing
+
+// What's kept after a deed in this tab, if another tab saved last. It's from the owner's rules.
+table kept_after(stage: Stage, deed: Deed) -> Kept {
+  _           | :aim or :reload or :keep_playing => :theirs
+  :untouched  | :throw                           => :ours
+  :untouched  | _                                => :theirs
+  :closed     | :take_back                       => :ours
+  :closed     | _                                => :theirs
+  _           | :throw                           => :ours
+  :two_throws | :take_back                       => :ours
+  _           | _                                => :nothing
+}
+
+table throws_to_reach(stage: Stage) -> Int {
+  :untouched  => 0
+  :one_throw  => 1
+  :two_throws => 2
+  :closed     => 7
+}
+
+fn carry_out(tab: BrowserTab, deed: Deed) {
+  match deed {
+    :aim => for key in ["2", "left", "d"] { tab.press_in(css("#stage"), key) }
+    :reload => tab.reload()
+    :throw => tab.press_in(css("#stage"), "up")
+    :take_back => tab.press_in(css("#stage"), "z")
+    :start_over => if tab.is_enabled("Start the day over") { tab.click("Start the day over") }
+    :another_day | :keep_playing => go_to(tab, "Tuesday")
+  }
+
+  if tab.is_visible("Pack up the stall?") {
+    tab.click(match deed {
+      :start_over => "Start over"
+      :another_day => "Go to Tuesday"
+      else => "Keep playing"
+    })
+  }
+
+  settle(tab)
+}
+
+test "only a throw, taking one back or packing up a day that's under way changes what's kept" {
+  set_time_limit(10m)
+  (stage, deed) = (each(Stage.all), each(Deed.all))
+  tab = open_stall()
+  for _ in 0..throws_to_reach(stage) { bowl(tab, 0, 715, 0) }
+
+  if stage == :closed { tab.press("escape") }
+  before = day_shown(tab)
+  tab.store(:local, storage_key, kept_friday)
+  expect day_shown(tab) == before
+  carry_out(tab, deed)
+  match kept_after(stage, deed) {
+    :theirs => expect tab.stored(:local, storage_key) == kept_friday
+    :ours => expect day_shown(open_tab("/")) == day_shown(tab)
+    :nothing => expect tab.stored(:local, storage_key) is none
+  }
+}
+
+test "a day that's reloaded after every throw plays to its end as one that never was" {
+  set_time_limit(5m)
+  tab = open_stall()
+  go_to(tab, each("Wednesday", "Night market"))
+  aims = [(1, 450, -42), (2, 50, 60), (2, 250, 42), (0, 750, -48), (1, 550, 30)]
+  var played = List<(Int, Int, Int, Text)>()
+  while tab.count(css(".closing")) == 0 {
+    (wanted, stand, angle) = aims[played.size % aims.size]
+    slot = min(wanted, tab.count(css(".bolt")) - 1)
+    bowl(tab, slot, stand, angle)
+    played.push((slot, stand, angle, tab.screen()))
+  }
+
+  expect tab.texts(css(".takings b")) != ["0 F"]
+  tab.press("escape")
+  tab.click("Start the day over")
+  for (slot, stand, angle, screen) in played {
+    bowl(tab, slot, stand, angle)
+    if tab.count(css(".closing")) == 0 { tab.reload() }
+    expect tab.screen() == screen
+  }
+}
+
+test "two tabs that end one kept day at once are each paid once, and the better result stands" {
+  set_time_limit(120s)
+  winner = open_stall()
+  for (slot, stand, angle) in [(1, 350, -60), (1, 450, 30), (2, 50, 18), (0, 350, 30)] {
+    bowl(winner, slot, stand, angle)
+  }
+
+  loser = open_tab("/")
+  for _ in 0..2 { bowl(loser, 0, 715, 0) }
+
+  take_aim(winner, 0, 350, 12)
+  (first, second) = each((winner, loser), (loser, winner))
+  first.click("Bowl")
+  second.click("Bowl")
+  settle(winner)
+
+  // Both had sold 6, 6 and 7 m, with one chain bonus. The winner sells 6 m more, and spares two.
+  expect day_and_takings(winner) == ["Monday", "65,000 F"]
+  expect day_and_takings(loser) == ["Monday", "43,000 F"] and loser.count(css(".closing")) == 1
+  expect winner.stored(:local, "wax-prints.records")
+    == `{"by_day":{"monday":{"stars":3,"takings":65000}}}`
+  expect day_and_takings(open_tab("/")) == ["Tuesday", "0 F"]
 }

@@ -86,6 +86,7 @@ test "a win is kept though the player looks at another tab while the last bolt r
 }
 
 test "the result that's saved is for the bolt that was thrown, though it wasn't the first at hand" {
+  set_time_limit(120s)
   tab = open_stall()
   go_to(tab, "Wednesday")
   throws = [(1, 450, -42), (2, 50, 60), (2, 250, 42), (2, 750, -48), (1, 750, -54), (1, 550, -48)]

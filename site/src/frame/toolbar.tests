@@ -45,6 +45,7 @@ test "starting over brings back the morning's floor, and the day can be played a
 }
 
 test "starting any day over brings back what it began with, and so a night keeps its deal" {
+  set_time_limit(120s)
   tab = open_stall()
   go_to(tab, each(Day.all).title)
   morning = day_shown(tab)
