@@ -22,6 +22,8 @@ It's written in Stet, whose pages are experimental, and it has been tried only i
 - **Who buys first?** The first satisfied customer of the three at the stall. The floor is judged
   once the bolt has stopped, and again after each sale. So if two want the same print, the first
   may leave too little for the second, whose forecast then has a full bar but no ✓.
+- **If a save fails, should the day's older copy stay?** No, it's removed, since reopening on it
+  would give bolts back. The next save that works keeps the whole day again.
 
 ## Rules that the owner has settled
 
@@ -43,6 +45,8 @@ It's written in Stet, whose pages are experimental, and it has been tried only i
     couldn't be saved.
   - A kept day that can't be read, or couldn't have been played, is ignored whole. The best results
     are saved apart from it.
+  - The aim isn't kept: the seller stands where she made the last throw that's kept. A browser that
+    is killed outright, unlike a tab that's closed, can lose its last minute of saves.
 
 ## The rules, and what's proved
 
@@ -62,6 +66,9 @@ The rules are in site/src/rules, which has no vars or views. These are proved, o
   they did, and face-up cloth beneath it counts again wherever no other strip covers it.
 - **The stock and the money add up.** A sale's price and bonus, the takings and the stars are as
   listed below. A sale brings two bolts from the storeroom while it has them, and loses none.
+- **A kept day that's accepted is just what its throws give.** It has every throw that was written,
+  each of a bolt at hand, played in order from the day's opening, and it hasn't ended. So each throw
+  has used its bolt, and there's one sale for each customer who has left.
 
 The proofs stop at the geometry and at the page. These are only tested:
 
@@ -76,7 +83,11 @@ The proofs stop at the geometry and at the page. These are only tested:
   back and compared with the model at every spot. Chromium is asked what lies at some 60 points, on
   the floor and beyond a wall.
 - **That a ✓ means a sale.** It's tried at just enough, at one spot less, and with two customers who
-  want one print. Somebody who'll see enough only after another sale gets none.
+  want one print, and with each bolt at hand. Somebody who'll see enough only after another sale
+  gets none.
+- **That the day you left is the one that's kept:** writing it down, accepting every day that could
+  be played and refusing impossible deals, when it's saved or forgotten, two tabs, and full storage.
+- **That a sideways phone shows all that a throw needs,** in six windows from 568 by 320 up.
 - **That the page makes every sale that's due,** by a `tested claim` after each event in its tests.
 - **The rest:** a bolt's thinning and speeding up, the areas shown while cloth is moving, that three
   stars can be won on each set day, when a day ends, the prints, the hints, the controls and the
@@ -101,19 +112,24 @@ checked at run time.
   on. If no day is kept, the page opens on the first that has fewer than two stars.
 - Starting a night over keeps its deal. "Play again", or coming from another day, deals a new one.
 - A phone that's held sideways shows the floor, the customers' figures, the bolts at hand and Bowl
-  together. The rest may need scrolling.
+  together. The rest may need scrolling, and the title and the names of the customers' prints are
+  left out. That's in any window that's at least 560 pixels wide and at most 512 high.
 
 ## The code
 
 | In site/src | |
 |-|-|
-| rules/ | Folding (course.stet), the pile, the market, the days and the hint's search |
+| rules/ | Folding (course.stet), the pile, the market, the days, replaying one (diary.stet) and the hint's search |
 | prints/ | Motifs and colorways, and the SVG patterns that are made from them |
-| game, motion, hint, records, balafon | The page's state, animation and sound |
+| game, motion, hint, kept, records, balafon | The page's state, what it saves, animation and sound |
 | stage/, stall/, frame/ | Views of the floor, of the customers and bolts, and of the page round them |
 
-It uses Stet's look, icons, dialog, menus, tooltips, shortcuts and extra/undo. It leaves out:
+A kept day is only its deal and its throws. So a change to a day's stock, to the night's deal or to
+the rules also changes a day that somebody has kept. Change the key in kept.stet with it.
+
+It uses Stet's look, icons, dialog, menus, tooltips and shortcuts. It leaves out:
 
 - toasts, which would cover the controls after most throws. A line under the floor has the news.
 - tabs for the days, since their arrow keys would change the day when a player meant to aim.
+- extra/undo, which can't list its steps, and they are what's saved of a day.
 - extra/data_table, since the day's accounts are five labeled sums, with no rows to sort or search.

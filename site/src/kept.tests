@@ -103,7 +103,7 @@ test "the last tab to throw decides what's kept, and no open tab's game changes"
   expect day_and_takings(second) == ["Tuesday", "22,000 F"]
 }
 
-// This is how the page has always written a day, so every later version has to read it.
+// Friday after one throw, as the page writes it.
 const kept_friday = `{"day":"friday","seed":8,"throws":[{"slot":0,"stand":350,"angle":48}]}`
 
 test "a damaged day is ignored whole, and the best results survive it" {
