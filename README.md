@@ -22,14 +22,26 @@ It's written in Stet, whose pages are experimental, and it has been tried only i
 - **Who buys first?** The first satisfied customer of the three at the stall. The floor is judged
   once the bolt has stopped, and again after each sale. So if two want the same print, the first
   may leave too little for the second, whose forecast then has a full bar but no ✓.
-- **If a save fails, should the day's older copy stay?** No, it's removed, since reopening on it
-  would give bolts back. The next save that works keeps the whole day again.
+- **Is an offer kept before the day's first throw?** No. The day isn't under way yet, so a reload
+  loses the offer, and another tab's kept day is left alone.
 
 ## Rules that the owner has settled
 
-- **A sliver is enough to pick the strip that's sold.** It's the lowest one of her print that the
-  customer can see any of. One spot, 25 cm², will do, so she may buy a strip that the player had
-  taken to be buried.
+- **A sliver is enough to pick the strip that's sold.** It's the offered strip of her print if the
+  customer can see any of it, face up, at the moment of her sale. Otherwise it's the lowest one that
+  she can see any of, and the offer stays. One spot, 25 cm², will do, so she may buy a strip that
+  the player had taken to be buried.
+- **Any strip on the floor, or any bolt at hand, can be offered.** A bolt's offer passes to its strip.
+  - Each print has one offer at most, so a new one replaces it. It lasts until it's withdrawn or its
+    strip is sold. None can change while a throw plays out, or after closing.
+  - A buyer who's talked into another strip pays 1,600 F a meter, by the whole 10 cm. If she'd have
+    taken that strip anyway, she pays the full price.
+  - An offer changes no figure, bonus or target, and makes no sale by itself.
+  - Taking back a throw restores the offers as they were when it was let go. A fresh day has none.
+  - Nana Benz advises for the offers as they stand, and never changes them.
+- **The plan is exactly what the throw then does.** Whenever the guide is drawn, it lists each sale
+  in order, outlines and numbers its strip, and gives the rise in takings, spare bolts included.
+  Just those who would buy get a ✓, at the stall or in line. The figures are from before any sale.
 - **Area is counted by spots, and shown rounded down.** So a strip of 5.4 m² may read 5.3, and a
   throw that's within about 0.1 m² of what she wants can go either way, or a little more in a deep
   pile. The forecast shows which, and a figure never looks like enough when the count isn't.
@@ -37,8 +49,12 @@ It's written in Stet, whose pages are experimental, and it has been tried only i
   0.2 m² of its own strip, which still counts.
 - **A day that's under way is kept,** from the moment that each throw is let go. The page reopens on
   it, with every throw and sale finished, and the throws can still be taken back one by one.
-  - One day is kept at most. Only a throw, taking one back, or packing up a day that's under way
-    changes it. The last tab to do one of those decides it, whole, and no open tab's game changes.
+  - One day is kept at most, with its offers. Only a throw, taking one back, or changing an offer on
+    or packing up a day that's under way changes it. The last tab to do one of those decides it,
+    whole, and no open tab's game changes.
+  - If a save fails, the day's older copy is removed, since reopening on it would give bolts back.
+    The next save that works keeps the whole day again.
+  - A day that was kept before there were offers reopens with none.
   - Nothing is kept once the day ends, is packed up, or has every throw taken back. Taking back a
     day's last throw keeps it again. A day earns no star or best result until it ends.
   - Changing the day and starting over ask first. The browser asks before you leave only if the day
