@@ -176,6 +176,9 @@ pub fn Market.play(edit self, slot: Int, aim: Aim) {
   claim @pile.throws == old @pile.throws + 1
   claim @line.size + @sales.size == old @line.size + old @sales.size
 
+  // The earlier sales stand.
+  claim @sales.size >= old @sales.size and identical(@sales[..old @sales.size], old @sales[..])
+
   @bowl(slot, aim)
   while @sell() is not none {}
 }
