@@ -1,6 +1,6 @@
 /* The floor is as wide as it can be while all of it fits in the window's height. */
 .page {
-  --floor-width: max(32rem, (100dvh - 9rem) * 1.19);
+  --floor-width: max(32rem, (100dvh - 11.5rem) * 1.19);
   --bunting-height: 1.3rem;
   max-width: calc(var(--floor-width) + 26rem);
   margin: auto;
@@ -18,7 +18,8 @@ main {
   gap: 0.4rem 1.5rem;
 }
 
-.floor { grid-area: floor }
+.floor, .scene { grid-area: floor }
+.planned { grid-area: planned }
 .customers { grid-area: customers }
 .bolts { grid-area: bolts }
 
@@ -27,7 +28,8 @@ main {
   header { display: grid; grid-template: ". toolbar" / minmax(0, 1fr) auto; gap: 0.1rem 0.3rem }
   h1 { font-size: 1rem }
   .toolbar { grid-area: toolbar; justify-self: end }
-  main { grid-template: "customers" "floor" "bolts" / minmax(0, 1fr) }
+  main { grid-template: "customers" "floor" "bolts" "planned" / minmax(0, 1fr) }
+  .floor { display: contents }
 }
 
 /* A phone that's held sideways. The floor fills the height, if that leaves room for the stall. */
@@ -43,7 +45,9 @@ main {
   h1 { position: absolute; clip-path: inset(50%) }
 
   main {
-    grid-template: "floor customers" auto "floor bolts" 1fr / var(--floor-width) minmax(0, 1fr);
+    grid-template: "floor customers" auto "floor bolts" auto "floor planned" 1fr / var(--floor-width) minmax(0, 1fr);
     gap: 0.25rem 0.5rem;
   }
+
+  .floor { display: contents }
 }

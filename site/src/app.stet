@@ -12,6 +12,7 @@ import ./stage/stage { Stage }
 import ./stall/bolts { Bolts }
 import ./stall/commentary { Commentary }
 import ./stall/customers { Customers }
+import ./stall/plan { PlannedSales }
 import ./words { francs }
 
 view Page() {
@@ -36,8 +37,11 @@ view Page() {
     <main>
       <div class="customers"><Customers/></div>
       <div class="floor">
-        <Stage/>
-        if game.has_closed { <Closing/> } else { <Commentary/> }
+        <div class="scene">
+          <Stage/>
+          if game.has_closed { <Closing/> } else { <Commentary/> }
+        </div>
+        <div class="planned"><PlannedSales/></div>
       </div>
       <div class="bolts"><Bolts/></div>
     </main>

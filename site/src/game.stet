@@ -9,6 +9,7 @@ import ./rules/aim { Aim }
 import ./rules/days { Day }
 import ./rules/diary { Turn }
 import ./rules/market { Customer, Sale }
+import ./rules/plan { Plan }
 import ./rules/strip { Strip }
 import ./rules/vector { Vector }
 
@@ -49,6 +50,8 @@ pub live planned: Strip? = if @can_bowl and @is_aiming {
   none
 }
 
+pub live plan: Plan? = if @planned is none { none } else { Plan(@market, @slot, @aim) }
+
 // The area of each print that's in view, and what it would be once the planned strip had landed.
 pub live areas = match motion.moving {
   some(moving) => @market.pile.areas_cut_short(moving.throw, moving.length)
@@ -61,11 +64,8 @@ pub live forecast = if @planned is some(planned) {
   @areas
 }
 
-// Seeing enough isn't a sale yet, since somebody ahead of her may buy some of the same print.
-pub fn is_won_over(customer: Customer) -> Bool {
-  @forecast[customer.print] >= customer.wants
-    and (@planned is none or not @market.after(@slot, @aim).line.has(customer))
-}
+// Her forecast doesn't settle this, since an earlier sale may take her print or uncover it.
+pub fn would_buy(customer: Customer) -> Bool { @plan is some(plan) and plan.sells_to(customer) }
 
 // Once a throw has played out, the page has made every sale that's due.
 tested claim bowl.running

@@ -63,3 +63,11 @@ pub fn day_shown(tab: BrowserTab) -> List<Text> {
     + fills(tab, "[aria-label='In line'] li", "rect")
     + ["fill", "width"].flat_map(attribute => strips(tab, attribute))
 }
+
+// Each line of the plan, and then its total.
+pub fn plan_shown(tab: BrowserTab) -> List<Text> { tab.texts(css(".plan li, .plan p")) }
+
+pub fn first_words(texts: [Text]) -> List<Text> { texts.map(text => "{text.cut(' ').0}") }
+
+// The names of those at the stall who have a tick.
+pub fn ticked(tab: BrowserTab) -> List<Text> { first_words(tab.texts(css(".customer", showing: "✓"))) }

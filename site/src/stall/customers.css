@@ -30,7 +30,7 @@ small { margin-left: 0.2rem; color: var(--muted-foreground); font: 400 0.8rem va
 .changing { background: repeating-linear-gradient(-55deg, currentColor 0 3px, transparent 3px 7px) }
 
 .figures { display: flex; justify-content: space-between; margin: 0; font-variant-numeric: tabular-nums }
-.forecast { color: var(--gain); font-weight: 700 }
+.forecast, .tick { color: var(--gain); font-weight: 700 }
 .forecast.loss { color: var(--loss) }
 
 @media (max-height: 47rem) {

@@ -16,7 +16,11 @@ pub view Customers() {
     </div>
     <Queue label="In line">
       for customer in game.market.line[at_stall.size..] {
-        <Waiting print={customer.print} amount={square_meters(customer.wants)}/>
+        <Waiting
+          print={customer.print}
+          amount={square_meters(customer.wants)}
+          is_ticked={game.would_buy(customer)}
+        />
       }
     </Queue>
   </section>
@@ -26,7 +30,8 @@ view Card(customer: Customer) {
   seen = game.areas[customer.print]
   expected = game.forecast[customer.print]
   is_buying = game.selling?.customer == customer
-  is_won_over = game.is_won_over(customer)
+  would_buy = game.would_buy(customer)
+  is_won_over = if game.plan is none { seen >= customer.wants } else { would_buy }
 
   <article class="customer" class.buying={is_buying}>
     <div class="portrait">
@@ -38,18 +43,20 @@ view Card(customer: Customer) {
       <p class="figures"><b>"“I'll take it!”"</b></p>
     } else {
       <Meter customer={customer} seen={seen} expected={expected}/>
-      <Figures customer={customer} seen={seen} expected={expected} is_won_over={is_won_over}/>
+      <Figures customer={customer} seen={seen} expected={expected} would_buy={would_buy}/>
     }
   </article>
 }
 
-view Figures(customer: Customer, seen: Int, expected: Int, is_won_over: Bool) {
+view Figures(customer: Customer, seen: Int, expected: Int, would_buy: Bool) {
+  would_change = area_figure(expected) != area_figure(seen)
+
   <p class="figures">
     <span class="seen"><b>{area_figure(seen)}</b> " of {square_meters(customer.wants)}"</span>
-    if area_figure(expected) != area_figure(seen) {
-      <span class="forecast" class.loss={expected < seen}>
-        "→ {area_figure(expected)}"
-        if is_won_over { " ✓" }
+    if would_change or would_buy {
+      <span class="forecast" class.loss={would_change and expected < seen}>
+        if would_change { "→ {area_figure(expected)}" }
+        if would_buy { <b class="tick">" ✓"</b> }
       </span>
     }
   </p>

@@ -1,5 +1,5 @@
 import test_tabs { BrowserTab, css }
-import ../playing { bowl, faces, fills, go_to, open_stall, strips, take_aim }
+import ../playing { bowl, faces, fills, first_words, go_to, open_stall, strips, take_aim, ticked }
 import ../rules/aim { Aim }
 import ../rules/days { Day }
 
@@ -80,9 +80,6 @@ test "a customer who steps up wears her own print" {
   bowl(tab, 0, 400, 0)
   expect fills(tab, ".customer", "path:first-child") == faces([1, 2, 0])
 }
-
-fn first_words(texts: [Text]) -> List<Text> { texts.map(text => "{text.cut(' ').0}") }
-fn ticked(tab: BrowserTab) -> List<Text> { first_words(tab.texts(css(".customer", showing: "✓"))) }
 
 test "of two who want one print, the second gets no tick if the first will leave her too little" {
   tab = open_stall()

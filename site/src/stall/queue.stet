@@ -9,11 +9,12 @@ pub view Queue(label: Str, children: view()) {
   </div>
 }
 
-pub view Waiting(print: Int, amount: Str) {
+pub view Waiting(print: Int, amount: Str, is_ticked: Bool = false) {
   <li>
     <svg viewBox="-40 -28 80 56" role="img" aria-label={game.prints[print].name()}>
       <rect x="-40" y="-28" width="80" height="56" fill="url(#face-{print})"/>
     </svg>
     {amount}
+    if is_ticked { <b class="tick">" ✓"</b> }
   </li>
 }

@@ -1,0 +1,41 @@
+// The sales that the throw being aimed would make, and what they'd add to the takings.
+import ../game
+import ../rules/market { Sale, spare_bolt_bonus }
+import ../rules/plan { Plan }
+import ../words { francs, meters }
+
+pub view PlannedSales() {
+  <section class="plan" aria-label="The plan">
+    if game.plan is some(plan) {
+      if plan.sales.is_empty() {
+        <p class="muted">"Nobody would buy on this throw."</p>
+      } else {
+        <Listed plan={plan}/>
+      }
+      <p class="total">"Total " <b>{francs(plan.total)}</b></p>
+    }
+  </section>
+}
+
+view Listed(plan: Plan) {
+  <ol>
+    for place, sale in plan.sales key place { <Row place={place} sale={sale}/> }
+    if plan.spare_bolts > 0 {
+      <li class="spare">
+        <b>{plan.spare_bolts.with_noun("spare bolt", "spare bolts")}</b>
+        " {francs(plan.spare_bolts * spare_bolt_bonus)}"
+      </li>
+    }
+  </ol>
+}
+
+view Row(place: Int, sale: Sale) {
+  <li>
+    <span class="order">"{place + 1}"</span>
+    <span>
+      " " <b>{game.name_of(sale.customer)}</b>
+      " {meters(sale.layer.strip.length)} for {francs(sale.price)}"
+      if sale.bonus > 0 { <small>" + {francs(sale.bonus)} bonus"</small> }
+    </span>
+  </li>
+}

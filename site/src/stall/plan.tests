@@ -1,0 +1,71 @@
+import test_tabs { css, wait }
+import ../playing { bowl, go_to, open_stall, plan_shown, settle, take_aim, ticked }
+
+with test_tabs
+
+test "Wednesday's chain is planned in full, with a tick even where the figure falls" {
+  tab = open_stall()
+  go_to(tab, "Wednesday")
+  take_aim(tab, 1, 450, -42)
+  expect plan_shown(tab) == [
+    "1 Mawusi 7 m for 14,000 F",
+    "2 Essi 7 m for 14,000 F + 5,000 F bonus",
+    "3 Ama 7 m for 14,000 F + 10,000 F bonus",
+    "Total 57,000 F",
+  ]
+  expect tab.texts(css(".forecast")) == ["→ 10 ✓", "→ 1.5 ✓", "→ 1.4 ✓"]
+  expect tab.count(css(".queue li", showing: "✓")) == 0
+  tab.click("Bowl")
+  settle(tab)
+  expect tab.texts(css(".takings b")) == ["57,000 F"]
+}
+
+test "somebody whose figure would stay as it is still gets her tick" {
+  tab = open_stall()
+  go_to(tab, "Wednesday")
+  take_aim(tab, 1, 450, 30)
+  expect tab.texts(css(".forecast"))[1..] == ["✓", "✓"]
+  bowl(tab, 1, 450, 30)
+  expect tab.texts(css(".takings b")) == ["57,000 F"]
+}
+
+test "somebody in line who would step up and buy has her tick there" {
+  tab = open_stall()
+  go_to(tab, "Wednesday")
+  for (slot, stand, angle) in [(0, 500, -42), (2, 50, -36), (2, 350, 42)] {
+    bowl(tab, slot, stand, angle)
+  }
+
+  take_aim(tab, 1, 50, 30)
+  expect tab.texts(css(".takings b")) == ["0 F"]
+  expect plan_shown(tab)
+    == ["1 Essi 7 m for 14,000 F", "2 Ayélé 7 m for 14,000 F + 5,000 F bonus", "Total 33,000 F"]
+  expect ticked(tab) == ["Essi"]
+  expect tab.texts(css("[aria-label='In line'] li")) == ["13 m² ✓", "11 m²", "10 m²", "11 m²"]
+}
+
+test "the total for a day's last sale has the spare bolts in it" {
+  tab = open_stall()
+  for (slot, stand, angle) in [(1, 350, -60), (1, 450, 30), (2, 50, 18), (0, 350, 30)] {
+    bowl(tab, slot, stand, angle)
+  }
+
+  take_aim(tab, 0, 350, 12)
+  expect plan_shown(tab) == ["1 Elom 6 m for 12,000 F", "2 spare bolts 10,000 F", "Total 22,000 F"]
+}
+
+test "there's a plan just while the guide is drawn, and it says when nobody would buy" {
+  tab = open_stall()
+  take_aim(tab, 0, 715, 0)
+  expect plan_shown(tab) == ["Nobody would buy on this throw.", "Total 0 F"] and ticked(tab) == []
+  take_aim(tab, 0, 400, 0)
+  expect ticked(tab) == ["Ama"]
+  tab.click("Bowl")
+  for time in [300ms, 1s, 10s] {
+    wait(time)
+    expect tab.count(css(".guide")) == 0 and plan_shown(tab) == [] and ticked(tab) == []
+  }
+
+  tab.press("left")
+  expect tab.count(css(".guide")) == 1 and plan_shown(tab) != []
+}
