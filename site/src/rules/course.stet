@@ -49,6 +49,13 @@ pub fn panels(aim: Aim, length: F64) -> List<Panel> {
     .sorted_by(panel => panel.folds)
 }
 
+// Where on the floor the cloth lies that's this far along it, and this far from its center line.
+pub fn point_at(aim: Aim, along: F64, across: F64) -> Vector {
+  point = aim.start() + aim.heading() * along + aim.heading().turned_right() * across
+  column = (point.x / floor.width).floor().to_int_clamped()
+  Room { column, row: (point.y / floor.depth).floor().to_int_clamped() }.reflect(point)
+}
+
 // The side that's uppermost at a point of the floor, or none if the cloth misses it.
 pub fn side_at(panels: [Panel], point: Vector) -> Side? {
   panels.last_where(panel => panel.covers(point))?.side()

@@ -53,3 +53,16 @@ pub fn due_at(strips: [(Int, Lie)], point: Vector) -> Text? {
 pub fn spots() -> List<Vector> {
   List.filled_by(floor.spot_count, spot => floor.spot_position(spot))
 }
+
+// Whether the outline that's drawn in this group is just the whole of this cloth.
+pub fn is_outline_of(tab: BrowserTab, group: Str, lie: Lie) -> Bool {
+  outline = patches(tab, group, ".edge")
+  spots().all(spot => (drawn_at(outline, spot) is none) == (lie.walls_met(spot.x, spot.y) is none))
+}
+
+// Whether a label's middle is on this cloth.
+pub fn is_label_on(tab: BrowserTab, label: Str, lie: Lie) -> Bool {
+  place = tab.attribute(label, "transform")?.strip_prefix("translate(")?.strip_suffix(")")
+  (x, some(y)) = (place else "").cut(' ') else panic("{label} has no place")
+  lie.walls_met(number(x), number(y)) is not none
+}

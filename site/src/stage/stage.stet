@@ -5,6 +5,7 @@ import ../motion
 import ../rules/floor
 import ./cloth { Cloth }
 import ./guide { Arrow, Guide }
+import ./marks { Marks }
 import ./pointer
 import ./rolls { Sheen }
 import ./scenery { Baskets, Ground, Walls, stage_height, stage_width, wall }
@@ -48,6 +49,7 @@ view WithinWalls() {
       <Outline strip={sale.layer.strip} length={motion.length_of(sale.layer)}/>
     }
     if game.planned is some(planned) { <Guide strip={planned}/> }
+    <Marks/>
     if hint.suggestion is some(throw) { <Arrow aim={throw.aim}/> }
   </g>
 }

@@ -1,5 +1,5 @@
-.commentary { min-height: 3em; margin: 0.6rem 0 0; font-size: 1rem; text-align: center; text-wrap: balance }
+.commentary { min-height: 1.5em; margin: 0.5rem 0 0.35rem; font-size: 1rem; text-align: center; text-wrap: balance }
 
 @media (max-width: 52rem) {
-  .commentary { font-size: 0.85rem }
+  .commentary { min-height: 3em; margin-bottom: 0; font-size: 0.85rem }
 }

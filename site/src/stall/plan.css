@@ -1,18 +1,17 @@
 /* It keeps its height while it's empty, so that nothing moves as the player aims. */
 .plan {
   display: flex;
-  gap: 0.9rem;
-  justify-content: center;
+  gap: 0.6rem;
   align-items: center;
   min-height: 2.6rem;
-  font-size: 0.85rem;
+  font-size: 0.8rem;
   font-variant-numeric: tabular-nums;
   line-height: 1.2;
 }
 
-.plan:not(:empty) { padding: 0.2rem 0.7rem; border-radius: var(--radius); background: var(--card); box-shadow: 0 0 0 1px var(--rule) }
+.plan:not(:empty) { padding: 0.2rem 0.5rem; border-radius: var(--radius); background: var(--card); box-shadow: 0 0 0 1px var(--rule) }
 
-ol { display: flex; flex: 1; flex-wrap: wrap; gap: 0.2rem 0.9rem; margin: 0; padding: 0 }
+ol { display: flex; flex: 1; flex-wrap: wrap; gap: 0.2rem 0.6rem; margin: 0; padding: 0 }
 li { display: flex; gap: 0.35rem; align-items: center; margin: 0 }
 small { display: block; font-size: 0.75rem }
 p { flex: 1; margin: 0 }
@@ -21,21 +20,20 @@ p { flex: 1; margin: 0 }
   flex: 0 0 1.35rem;
   border: 1px solid #1c1633;
   border-radius: 50%;
-  background: #ffe14d;
   color: #1c1633;
   font-weight: 700;
   line-height: calc(1.35rem - 2px);
   text-align: center;
 }
 
-.total { flex: none }
-.total b { font-size: 1.1rem }
+.total { flex: none; text-align: right }
+.total b { display: block; font-size: 1.05rem }
 
 /* On a phone, each sale has a line of its own. */
 @media (max-width: 52rem), (max-height: 32rem) {
-  .plan { flex-direction: column; gap: 0.3rem; justify-content: start; align-items: stretch; min-height: 8rem }
+  .plan { flex-direction: column; gap: 0.3rem; align-items: stretch; min-height: 8rem }
   .plan:not(:empty) { padding-block: 0.5rem }
   ol { flex-direction: column }
   small { display: inline-block; white-space: pre }
-  .total { text-align: right }
+  .total b { display: inline }
 }

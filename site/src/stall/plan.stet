@@ -2,6 +2,7 @@
 import ../game
 import ../rules/market { Sale, spare_bolt_bonus }
 import ../rules/plan { Plan }
+import ../stage/marks { sale_color }
 import ../words { francs, meters }
 
 pub view PlannedSales() {
@@ -31,7 +32,7 @@ view Listed(plan: Plan) {
 
 view Row(place: Int, sale: Sale) {
   <li>
-    <span class="order">"{place + 1}"</span>
+    <span class="order" style.background-color={sale_color(place)}>"{place + 1}"</span>
     <span>
       " " <b>{game.name_of(sale.customer)}</b>
       " {meters(sale.layer.strip.length)} for {francs(sale.price)}"

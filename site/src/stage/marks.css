@@ -1,0 +1,8 @@
+.marks { pointer-events: none }
+
+.casing, .edge { fill: none; stroke-linejoin: round }
+.casing { stroke: #1c1633; stroke-width: 9 }
+.edge { stroke-width: 5 }
+
+circle { stroke: #1c1633; stroke-width: 3 }
+text { fill: #1c1633; font-size: 31px; font-weight: 800; text-anchor: middle }

@@ -1,0 +1,42 @@
+// What's chalked over the cloth: the strips that the plan would sell.
+import ../game
+import ../rules/course { cloth_width, half_width }
+import ../rules/strip { Strip }
+import ../rules/vector { Vector }
+import ./cloth { InPanel }
+import ./labels
+
+const sale_colors: List<Literal> = ["#ffe14d", "#7df9ff", "#ff9ff3", "#b6ff6b"]
+
+// Strips often lie edge to edge, so each sale's outline and number share a color of their own.
+pub fn sale_color(place: Int) -> Literal { sale_colors[place % sale_colors.size] }
+
+pub view Marks() {
+  live sold: List<Strip> = game.plan?.sales.map(sale => sale.layer.strip) else []
+
+  <g class="marks">
+    <g class="would-sell">
+      for place, strip in @sold key place { <Edge strip={strip} color={sale_color(place)}/> }
+    </g>
+    for place, point in labels.places(@sold) key place { <Number place={place} point={point}/> }
+  </g>
+}
+
+// The whole of a strip, even where it's covered.
+view Edge(strip: Strip, color: Literal) {
+  <g stroke={color}>
+    for i, panel in strip.panels() key i {
+      <InPanel panel={panel}>
+        <rect class="casing" y={-half_width} width={panel.length} height={cloth_width}/>
+        <rect class="edge" y={-half_width} width={panel.length} height={cloth_width}/>
+      </InPanel>
+    }
+  </g>
+}
+
+view Number(place: Int, point: Vector) {
+  <g class="sale-number" transform="translate({point.x} {point.y})">
+    <circle r="23" fill={sale_color(place)}/>
+    <text y="11">"{place + 1}"</text>
+  </g>
+}
