@@ -14,21 +14,24 @@ header { display: flex; flex-wrap: wrap; gap: 0.5rem 1rem; align-items: center; 
 
 main {
   display: grid;
-  grid-template: "floor customers" auto "floor bolts" 1fr / minmax(0, 1fr) 22.5rem;
+  grid-template: "floor customers" auto "floor bolts" auto "floor strips" 1fr / minmax(0, 1fr) 22.5rem;
   gap: 0.4rem 1.5rem;
 }
 
-.floor, .scene { grid-area: floor }
+/* The floor stays in the window while the stall scrolls beside it. */
+.floor { grid-area: floor; position: sticky; top: 0.5rem; align-self: start }
+.scene { grid-area: floor }
 .planned { grid-area: planned }
 .customers { grid-area: customers }
 .bolts { grid-area: bolts }
+.strips { grid-area: strips; padding-top: 0.2rem }
 
 @media (max-width: 52rem) {
   .page { --bunting-height: 0.7rem; max-width: max(26rem, 62dvh); padding: 0.8rem 0.6rem 0.5rem }
   header { display: grid; grid-template: ". toolbar" / minmax(0, 1fr) auto; gap: 0.1rem 0.3rem }
   h1 { font-size: 1rem }
   .toolbar { grid-area: toolbar; justify-self: end }
-  main { grid-template: "customers" "floor" "bolts" "planned" / minmax(0, 1fr) }
+  main { grid-template: "customers" "floor" "bolts" "strips" "planned" / minmax(0, 1fr) }
   .floor { display: contents }
 }
 
@@ -45,9 +48,10 @@ main {
   h1 { position: absolute; clip-path: inset(50%) }
 
   main {
-    grid-template: "floor customers" auto "floor bolts" auto "floor planned" 1fr / var(--floor-width) minmax(0, 1fr);
+    grid-template: "floor customers" auto "floor bolts" auto "floor strips" auto "floor planned" 1fr / var(--floor-width) minmax(0, 1fr);
     gap: 0.25rem 0.5rem;
   }
 
   .floor { display: contents }
+  .scene { position: sticky; top: 0.25rem; align-self: start }
 }

@@ -12,6 +12,7 @@ import ./stage/stage { Stage }
 import ./stall/bolts { Bolts }
 import ./stall/commentary { Commentary }
 import ./stall/customers { Customers }
+import ./stall/pile { PileList }
 import ./stall/plan { PlannedSales }
 import ./words { francs }
 
@@ -44,6 +45,7 @@ view Page() {
         <div class="planned"><PlannedSales/></div>
       </div>
       <div class="bolts"><Bolts/></div>
+      <div class="strips"><PileList/></div>
     </main>
     <Help/>
     <dialog.ConfirmDialog/>

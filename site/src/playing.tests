@@ -71,3 +71,8 @@ pub fn first_words(texts: [Text]) -> List<Text> { texts.map(text => "{text.cut('
 
 // The names of those at the stall who have a tick.
 pub fn ticked(tab: BrowserTab) -> List<Text> { first_words(tab.texts(css(".customer", showing: "✓"))) }
+
+// A row of the pile's list, counting from 1 at the top.
+pub fn pile_row(row: Int) -> Text { ".pile li:nth-child({row})" }
+
+pub fn pile_shown(tab: BrowserTab) -> List<Text> { tab.texts(css(".pile .about")) }

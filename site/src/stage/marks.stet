@@ -1,8 +1,10 @@
-// What's chalked over the cloth: the strips that the plan would sell.
+// What's chalked over the cloth: the strips that the plan would sell, and the one that's picked out
+// in the pile's list.
 import ../game
 import ../rules/course { cloth_width, half_width }
 import ../rules/strip { Strip }
 import ../rules/vector { Vector }
+import ../spotlight
 import ./cloth { InPanel }
 import ./labels
 
@@ -18,6 +20,9 @@ pub view Marks() {
     <g class="would-sell">
       for place, strip in @sold key place { <Edge strip={strip} color={sale_color(place)}/> }
     </g>
+    if spotlight.layer is some(layer) {
+      <g class="spotlit"><Edge strip={layer.strip} color="#fff"/></g>
+    }
     for place, point in labels.places(@sold) key place { <Number place={place} point={point}/> }
   </g>
 }

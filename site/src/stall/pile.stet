@@ -1,0 +1,64 @@
+// The list of the strips on the floor, which the player can open.
+import icons { Icon }
+import ../game
+import ../rules/pile { Layer }
+import ../spotlight
+import ../words { meters, square_meters }
+
+pub view PileList() {
+  var is_open = false
+
+  action toggle() {
+    restart if running
+
+    @is_open = not @is_open
+    spotlight.clear()
+    await next_draw()
+    Window.scroll_into_view("pile")
+  }
+
+  <section id="pile" class="pile" aria-label="The pile">
+    <button class="opener" aria-label="The pile" aria-expanded={@is_open} on.click={toggle()}>
+      <Icon name={icons.layers}/>
+      "The pile "
+      <small>{game.market.pile.layers.size.with_noun("strip", "strips")}</small>
+      <Icon name={if @is_open { icons.chevron_up } else { icons.chevron_down }}/>
+    </button>
+    if @is_open { <Rows/> }
+  </section>
+}
+
+view Rows() {
+  live layers = game.market.pile.layers
+  live areas = game.market.pile.layer_areas()
+
+  if @layers.is_empty() {
+    <p class="muted">"There's no cloth on the floor."</p>
+  } else {
+    // Somebody who presses Up here means to go up the list, and not to bowl.
+    <ol aria-label="Strips, top first" tabindex="-1" on.keydown.up={event.stop_propagation()}>
+      for level, layer in reverse @layers { <Row layer={layer} area={@areas[level]}/> }
+    </ol>
+  }
+}
+
+view Row(layer: Layer, area: Int) {
+  print = layer.strip.bolt.print
+
+  <li
+    tabindex="0"
+    class.lit={spotlight.layer?.throw == layer.throw}
+    on.pointerenter={spotlight.point_at(layer.throw)}
+    on.pointerleave={spotlight.point_at(none)}
+    on.focusin={spotlight.focus_on(layer.throw)}
+    on.focusout={spotlight.blur()}
+  >
+    <svg viewBox="-40 -28 80 56" aria-hidden="true">
+      <rect x="-40" y="-28" width="80" height="56" fill="url(#face-{print})"/>
+    </svg>
+    <div class="about">
+      <b>{game.prints[print].name()}</b>
+      <small>" {meters(layer.strip.length)} long, {square_meters(area)} in view"</small>
+    </div>
+  </li>
+}
