@@ -36,6 +36,23 @@ test "three stars can be won on every day that has a target" {
   expect stars(market, target) == 3
 }
 
+// These figures were taken from the game before it had offers.
+test "with no offers, each day sells the same strips for the same money as it always has" {
+  (day, strips, takings) = each(
+    (Day.monday, "1 0 4 5", 65_000),
+    (Day.tuesday, "0 1 3 2 6", 115_000),
+    (Day.wednesday, "2 1 0 3 4 8 5", 122_000),
+    (Day.thursday, "2 0 1 5 3 7", 119_600),
+    (Day.friday, "0 2 1 6 5 4", 212_000),
+    (Day.saturday, "1 0 5 4 3 7 6 2 8", 192_200),
+  )
+  var market = day.open(0)
+  for (slot, stand, angle) in solution(day) { market.play(slot, Aim(F64(stand), F64(angle))) }
+
+  expect market.sales.map(sale => "{sale.layer.throw}").join(" ") == strips
+  expect market.takings() == takings
+}
+
 test "nobody is ready to buy when a day opens" {
   var market = each(Day.all).open(0)
   expect market.sell() is none and not market.is_over()

@@ -88,3 +88,56 @@ test "at night each customer wants more than the last, and 42 sales each earn tw
   // The 43rd customer wants 47 of the floor's 48 m².
   expect night.storeroom.size >= 42 * 2 and night.line[42].wants == 47 * 400
 }
+
+fn on_offer(market: Market) -> List<Lot> { market.offers.filter_map(offer => offer) }
+
+fn prices(market: Market) -> List<(Int, Bool)> {
+  market.sales.map(sale => (sale.price, sale.is_discounted))
+}
+
+test "an offered strip costs less only if she'd have taken another" {
+  (lot, price, is_discounted, left) =
+    each((Lot.strip(0), 10_000, false, 1), (Lot.bolt(0), 4000, true, 0))
+
+  // The basket stops the second bolt after 2.55 m.
+  basket = Basket { center: Vector(400.0, 245.0), radius: 50.0 }
+  var market = Market([basket], [bolt(red, 5), bolt(red, 4)], line_of([(red, 60)]))
+  play_from(edit market, [100.0])
+  market.toggle_offer(lot)
+  play_from(edit market, [400.0])
+  expect prices(market) == [(price, is_discounted)] and throws_left_lying(market) == [left]
+  expect on_offer(market) == []
+}
+
+test "an offered strip that's covered, or shows only its back, is passed over and stays on offer" {
+  // Thrown straight ahead, 11 m folds back over the whole of itself.
+  (meters, cover) = each((2, 400.0), (11, 700.0))
+  bolts = [bolt(red, meters), bolt(blue, 3), bolt(red, 4)]
+  var market = Market([], bolts, line_of([(red, 30)]))
+  market.toggle_offer(:bolt(0))
+  play_from(edit market, [400.0, cover, 100.0])
+  expect prices(market) == [(8000, false)] and on_offer(market) == [Lot.strip(0)]
+}
+
+test "an offered strip is taken if an earlier sale of the same throw uncovers it" {
+  bolts = [bolt(red, 4), bolt(red, 3), bolt(blue, 5)]
+  var market = Market([], bolts, line_of([(red, 60), (blue, 40)]))
+  market.play(0, Aim(100.0, 0.0))
+  market.toggle_offer(:bolt(0))
+  market.bowl(0, Aim(400.0, 0.0))
+  play_from(edit market, [400.0])
+  expect buyers(market) == [1, 0] and prices(market) == [(10_000, false), (4800, true)]
+}
+
+test "each print has one offer, which stays with its bolt as others are thrown" {
+  var market =
+    Market([], [bolt(red, 2), bolt(blue, 3), bolt(red, 4), bolt(red, 5)], line_of([(red, 400)]))
+  for slot in 0..3 { market.toggle_offer(:bolt(slot)) }
+
+  expect on_offer(market) == [Lot.bolt(2), Lot.bolt(1)]
+  market.play(1, Aim(100.0, 0.0))
+  expect on_offer(market) == [Lot.bolt(1), Lot.strip(0)]
+  market.play(2, Aim(300.0, 0.0))
+  market.toggle_offer(:strip(0))
+  expect on_offer(market) == [Lot.bolt(1)] and market.bolts[1] == bolt(red, 4)
+}
