@@ -100,7 +100,7 @@ pub action bowl() {
     records.enter(@day, outcome)
     kept.forget()
   } else {
-    kept.save(@day, @seed, @history)
+    kept.save(@day, @seed, @history, outcome.offers)
   }
 
   hint.forget()
@@ -125,7 +125,7 @@ fn make_sales() {
 
 pub fn undo() {
   turn = @history.pop() else return
-  kept.save(@day, @seed, @history)
+  kept.save(@day, @seed, @history, turn.market.offers)
   resume(turn)
 }
 

@@ -3,10 +3,11 @@
 import json
 import ./rules/days { Day }
 import ./rules/diary { Diary, Progress, Turn }
+import ./rules/market { Offers }
 
 const storage_key = "wax-prints.day"
 
-// Whether this tab's latest throws couldn't be saved.
+// Whether this tab's latest throws or offers couldn't be saved.
 pub var has_failed = false
 
 pub fn reopen() -> Progress? {
@@ -14,9 +15,9 @@ pub fn reopen() -> Progress? {
   (try json.try_decode<Diary>(text)).replay()
 }
 
-pub fn save(day: Day, seed: Int, history: [Turn]) {
+pub fn save(day: Day, seed: Int, history: [Turn], offers: Offers) {
   if history.is_empty() { return forget() }
-  @has_failed = not Storage.set(:local, storage_key, json.encode(Diary(day, seed, history)))
+  @has_failed = not Storage.set(:local, storage_key, json.encode(Diary(day, seed, history, offers)))
 
   // An older copy would reopen on a day that the player didn't leave, with bolts given back.
   if @has_failed { _ = Storage.set(:local, storage_key, none) }

@@ -1,3 +1,5 @@
+import ./market { Lot }
+
 fn entries(throws: [(Int, Int, Int)]) -> List<Entry> {
   throws.map(((slot, stand, angle)) => Entry { slot, stand: F64(stand), angle: F64(angle) })
 }
@@ -8,7 +10,7 @@ fn friday_with(entry: Entry) -> Diary {
 
 // Writes the day down as the page does, and reads it again.
 fn read_back(progress: Progress) -> Progress? {
-  text = json.encode(Diary(progress.day, progress.seed, progress.history))
+  text = json.encode(Diary(progress.day, progress.seed, progress.history, progress.market.offers))
   json.decode<Diary>(text).replay()
 }
 
@@ -19,19 +21,31 @@ type Deal = Int where 0 <= it < 1_000_000
 type Millimeters = Int where 0 <= it <= 8000
 type TenthsOfDegree = Int where -900 <= it <= 900
 
-test "after any throws, a day reads back as it was, until it ends" (
+// Offers or withdraws one of the strips or bolts that can be, if a number is given to choose it by.
+fn toggle_any(edit market: Market, choice: u8?) {
+  lots = market.pile.layers.map(layer => Lot.strip(layer.throw))
+    + List.filled_by(market.at_hand().size, slot => Lot.bolt(slot))
+  if choice is some(number) and not market.is_over() {
+    market.toggle_offer(lots[Int(number) % lots.size])
+  }
+}
+
+test "after any throws and offers, a day reads back as it was, until it ends" (
   day: Day,
   deal: Deal,
-  throws: List<(Slot, Millimeters, TenthsOfDegree)>,
+  throws: List<(Slot, Millimeters, TenthsOfDegree, u8?)>,
+  first_offer: u8?,
 ) {
   seed = day.seed else deal
   var progress = Progress { day, seed, history: [], market: day.open(seed) }
-  for (wanted, stand, angle) in throws {
+  toggle_any(edit progress.market, first_offer)
+  for (wanted, stand, angle, offer) in throws {
     if progress.market.is_over() { break }
     slot = min(wanted, progress.market.at_hand().size - 1)
     aim = Aim(F64(stand) / 10.0, F64(angle) / 10.0)
     progress.history.push(Turn { market: progress.market, slot, aim })
     progress.market.play(slot, aim)
+    toggle_any(edit progress.market, offer)
   }
 
   is_under_way = not throws.is_empty() and not progress.market.is_over()
@@ -69,6 +83,30 @@ test "one throw that couldn't have been made spoils the whole day" {
   expect friday_with(spoiled).replay() is none
 }
 
+test "one offer that couldn't have been made spoils the whole day, before a throw or after it" {
+  // Friday's first throw has been sold. Prints 1, 2 and 3 are then at hand, and another 1 is next.
+  (print, lot, is_possible_before, is_possible_after) = each(
+    (1, Lot.bolt(0), true, false),
+    (1, Lot.strip(1), false, true),
+    (1, Lot.bolt(2), false, true),
+    (1, Lot.bolt(3), false, false),
+    (1, Lot.bolt(-1), false, false),
+    (0, Lot.strip(0), false, false),
+    (0, Lot.strip(1), false, false),
+  )
+  var offers = no_offers
+  offers[print] = lot
+  entry = Entry { slot: 0, stand: 350.0, angle: 48.0 }
+  expect (friday_with(Entry { ..entry, offers }).replay() is not none) == is_possible_before
+  expect (Diary { ..friday_with(entry), offers }.replay() is not none) == is_possible_after
+}
+
+test "a day that was written before there were offers has none" {
+  text = `{"day":"friday","seed":8,"throws":[{"slot":0,"stand":350,"angle":48}]}`
+  progress = json.decode<Diary>(text).replay() else panic("it could have been played")
+  expect progress.market.offers == no_offers and progress.market.takings() == 32_000
+}
+
 test "a bolt can't be thrown from a place at hand that has emptied" {
   wasted = entries([(0, 715, 0); 5])
   (slot, is_at_hand) = each((1, true), (2, false))
@@ -103,5 +141,6 @@ test "whatever a diary holds, it's ignored or else read back exactly" (
 ) {
   diary = Diary { day, seed: day.seed else 0, throws }
   progress = diary.replay()
-  expect progress is none or progress.map(it => Diary(it.day, it.seed, it.history)) == diary
+  expect progress is none
+    or progress.map(it => Diary(it.day, it.seed, it.history, it.market.offers)) == diary
 }

@@ -112,6 +112,19 @@ pub fn Market.toggle_offer(edit self, lot: Lot) {
   @offers[print] = if @offers[print] == lot { none } else { lot }
 }
 
+// Puts just these on offer, unless one isn't on the floor or at hand, or has another print.
+pub fn Market.restore_offers(edit self, offers: Offers) -> Bool {
+  claim @offers == if result { offers } else { old @offers }
+  claim @differs_only_in_offers(old self)
+
+  for print in 0..print_count {
+    if offers[print] is some(lot) and @print_of(lot) != print { return false }
+  }
+
+  @offers = offers
+  true
+}
+
 pub spec fn Market.differs_only_in_offers(self, other: Market) -> Bool {
   identical(self, Market { ..other, offers: @offers })
 }
