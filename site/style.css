@@ -10,6 +10,7 @@
   --popover: light-dark(#fffaf0, #241e40);
   --rule: light-dark(#e6d3b1, #403866);
   --track: light-dark(#e9dfcb, #0d0a1c);
+  --offer: #ffb224;
   --gain: light-dark(#0b6e35, #7ddc9a);
   --loss: light-dark(#b3201f, #ff9d8c);
 }

@@ -19,7 +19,7 @@ test "it fits a phone, a tablet and a laptop" {
   // The pointer is only read correctly while the drawing fills its element.
   stage = tab.bounding_box(css("#stage"))
   expect (stage.height - stage.width * 702.0 / 836.0).abs() < 1.0
-  bolt = tab.bounding_box(css(".bolt:first-child"))
+  bolt = tab.bounding_box(css(".slot:first-child .bolt"))
   expect max(stage.y + stage.height, bolt.y + bolt.height) <= F64(height)
 }
 

@@ -8,7 +8,7 @@ import ./records
 import ./rules/aim { Aim }
 import ./rules/days { Day }
 import ./rules/diary { Turn }
-import ./rules/market { Customer, Sale }
+import ./rules/market { Customer, Lot, Sale }
 import ./rules/plan { Plan }
 import ./rules/strip { Strip }
 import ./rules/vector { Vector }
@@ -87,6 +87,17 @@ pub fn take_aim(wanted: Aim) {
 pub fn walk_to(stand: F64) { take_aim(Aim(stand, @aim.angle)) }
 pub fn turn_to(angle: F64) { take_aim(Aim(@aim.stand, angle)) }
 pub fn aim_at(target: Vector) { take_aim(hint.attract(@aim.toward(target))) }
+
+pub fn toggle_offer(lot: Lot) {
+  if not @can_bowl { return }
+  @market.toggle_offer(lot)
+
+  // Her advice was for the offers as they stood.
+  hint.forget()
+
+  // If this tab has no day under way, then what's kept is another tab's.
+  if @is_under_way { kept.save(@day, @seed, @history, @market.offers) }
+}
 
 pub action bowl() {
   skip if running

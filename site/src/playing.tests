@@ -17,7 +17,7 @@ pub fn go_to(tab: BrowserTab, day: Str) {
 }
 
 pub fn take_aim(tab: BrowserTab, slot: Int, stand: Int, angle: Int) {
-  tab.click(css(".bolt:nth-child({slot + 1})"))
+  tab.click(css(".slot:nth-child({slot + 1}) .bolt"))
   tab.type("Walk", "{stand}")
   tab.type("Aim", "{angle}")
 }
@@ -50,15 +50,16 @@ pub fn fills(tab: BrowserTab, item: Str, shape: Str) -> List<Text> {
 
 pub fn faces(prints: [Int]) -> List<Text> { prints.map(print => "url(#face-{print})") }
 
-// The day as it's drawn, whatever is being aimed: its prints, baskets, pile, bolts, line and money.
+// The day as it's drawn, whatever is being aimed: its prints, baskets, pile, bolts, line and money,
+// and the offers that are listed.
 pub fn day_shown(tab: BrowserTab) -> List<Text> {
   baskets = List.filled_by(tab.count(css(".basket")), i => {
     tab.attribute(css(":nth-child({i + 1} of .basket)"), "transform") else ""
   })
 
-  tab.texts(css(".day-picker, .takings, .customer h3, .seen, .bolt, .queue li"))
+  tab.texts(css(".day-picker, .takings, .customer h3, .seen, .bolt, .offer, .queue li"))
     + baskets
-    + fills(tab, ".bolt", "rect")
+    + fills(tab, ".slot", ".bolt rect")
     + fills(tab, "[aria-label='Next up'] li", "rect")
     + fills(tab, "[aria-label='In line'] li", "rect")
     + ["fill", "width"].flat_map(attribute => strips(tab, attribute))
@@ -76,3 +77,30 @@ pub fn ticked(tab: BrowserTab) -> List<Text> { first_words(tab.texts(css(".custo
 pub fn pile_row(row: Int) -> Text { ".pile li:nth-child({row})" }
 
 pub fn pile_shown(tab: BrowserTab) -> List<Text> { tab.texts(css(".pile .about")) }
+
+pub fn toggle_bolt(tab: BrowserTab, slot: Int) { tab.click(css(".slot:nth-child({slot + 1}) .offer")) }
+
+pub fn open_pile(tab: BrowserTab) {
+  if tab.attribute(css(".pile .opener"), "aria-expanded") == "false" { tab.click("The pile") }
+}
+
+pub fn toggle_strip(tab: BrowserTab, row: Int) {
+  open_pile(tab)
+  tab.click(css("{pile_row(row)} .offer"))
+}
+
+// What's marked as on offer: the bolts at hand, and then the strips, top first. It opens the pile.
+pub fn on_offer(tab: BrowserTab) -> List<Text> {
+  open_pile(tab)
+  var found = List<Text>()
+  for holder in [".slot", ".pile li"] {
+    for place in 1..=tab.count(css(holder)) {
+      button = css("{holder}:nth-child({place}) .offer")
+      is_marked = tab.texts(button) == ["On offer"]
+      expect tab.attribute(button, "aria-pressed") == "{is_marked}"
+      if is_marked { found.push(tab.name_of(button).replace("Offer the ", "")) }
+    }
+  }
+
+  found
+}

@@ -4,7 +4,7 @@ import ../hint
 import ../stage/pointer
 import ./help
 
-pub type Order = turn(F64) | walk(F64) | pick_up(Int) | bowl | call_off | undo | hint | help
+pub type Order = turn(F64) | walk(F64) | pick_up(Int) | offer | bowl | call_off | undo | hint | help
 
 pub const commands: List<Command<Order>> = [
   Command { id: Order.turn(-1.5), label: "Aim left", keys: "left" },
@@ -14,6 +14,7 @@ pub const commands: List<Command<Order>> = [
   Command { id: Order.pick_up(0), label: "First bolt", keys: "1" },
   Command { id: Order.pick_up(1), label: "Second bolt", keys: "2" },
   Command { id: Order.pick_up(2), label: "Third bolt", keys: "3" },
+  Command { id: Order.offer, label: "Offer the bolt, or withdraw it", keys: "o" },
   Command { id: Order.bowl, label: "Bowl", keys: "up" },
   Command { id: Order.call_off, label: "Call off a press", keys: "escape" },
   Command { id: Order.undo, label: "Take back a throw", keys: "z" },
@@ -34,6 +35,7 @@ pub fn press(event: KeyEvent) {
     :turn(degrees) => game.turn_to(game.aim.angle + degrees)
     :walk(distance) => game.walk_to(game.aim.stand + distance)
     :pick_up(slot) => game.pick_up(slot)
+    :offer => if not event.repeat { game.toggle_offer(:bolt(game.slot)) }
     :bowl => if not event.repeat { game.bowl() }
     :call_off => pointer.cancel()
     :undo => if not event.repeat { game.undo() }

@@ -51,7 +51,7 @@ test "the arrow keys scroll to the bolts that don't fit in their row" {
   go_to(tab, "Saturday")
   last_bolt = css("[aria-label='Next up'] li:last-child")
   before = tab.bounding_box(last_bolt).x
-  tab.press_in(css(".bolt:last-child"), "tab")
+  tab.press_in(css(".slot:last-child .offer"), "tab")
   tab.press("right")
   expect becomes_true(2s, () => tab.bounding_box(last_bolt).x < before)
 }

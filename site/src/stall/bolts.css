@@ -1,22 +1,25 @@
 section { display: grid; gap: 0.6rem; align-content: start }
 
-.at-hand { display: grid; grid-template-columns: repeat(3, 1fr); gap: 0.6rem; min-height: 5rem }
+.at-hand { display: grid; grid-template-columns: repeat(3, minmax(0, 1fr)); gap: 0.6rem; min-height: 4.2rem }
 .at-hand p { grid-column: 1 / -1; place-self: center }
+.slot { display: grid; grid-template-columns: minmax(0, 1fr) 2.1rem; gap: 0.2rem; font-size: 0.68rem }
 
 .bolt {
   display: grid;
+  grid-template-columns: minmax(0, 1fr);
   gap: 0.15rem;
   padding: 0.3rem 0.3rem 0.15rem;
   justify-content: stretch;
   border-radius: var(--radius);
   background: var(--card);
   box-shadow: 0 0 0 1px var(--rule);
+  font-size: var(--font-size);
   font-weight: 600;
   text-align: center;
   transition: translate 0.12s, box-shadow 0.12s;
 }
 
-.bolt svg { width: 100%; height: auto; border-radius: 6px }
+.bolt svg { width: 100%; height: 2.4rem; border-radius: 6px }
 .bolt:hover { translate: 0 -2px }
 .bolt[aria-pressed="true"] { box-shadow: 0 0 0 3px var(--primary-text), 0 5px 10px rgb(0 0 0 / 0.25) }
 
@@ -35,7 +38,8 @@ section { display: grid; gap: 0.6rem; align-content: start }
   section { gap: 0.3rem }
   h2 { position: absolute; clip-path: inset(50%) }
   .at-hand { gap: 0.4rem; min-height: 2.75rem }
-  .bolt { grid-template-columns: 1fr auto; gap: 0.3rem; align-items: center; padding: 0.25rem; font-size: 0.8rem }
-  .bolt svg { height: 2.25rem }
+  .slot { grid-template-columns: minmax(0, 1fr) 1.8rem; font-size: 0.62rem }
+  .bolt { gap: 0; padding: 0.2rem 0.2rem 0; font-size: 0.8rem; line-height: 1.25 }
+  .bolt svg { height: 1.5rem }
   .controls { grid-row: 2; grid-template-columns: 1fr 4.5rem; gap: 0 0.5rem }
 }

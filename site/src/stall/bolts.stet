@@ -4,6 +4,7 @@ import ../game
 import ../rules/aim { leftmost, rightmost, widest_angle }
 import ../rules/strip { Bolt }
 import ../words { meters }
+import ./offer { OfferButton }
 import ./queue { Queue, Waiting }
 
 pub view Bolts() {
@@ -12,7 +13,15 @@ pub view Bolts() {
   <section aria-labelledby="bolts-title">
     <h2 id="bolts-title">"Your bolts"</h2>
     <div class="at-hand">
-      for slot, bolt in at_hand key slot { <BoltButton slot={slot} bolt={bolt}/> }
+      for slot, bolt in at_hand key slot {
+        <div class="slot">
+          <BoltButton slot={slot} bolt={bolt}/>
+          <OfferButton
+            lot={:bolt(slot)}
+            name="{meters(bolt.length)} bolt of {game.prints[bolt.print].name()}"
+          />
+        </div>
+      }
       if at_hand.is_empty() { <p class="muted">"You've thrown them all."</p> }
     </div>
     <Queue label="Next up">

@@ -10,7 +10,7 @@ test "the bolt that's picked is thrown on top, and the next one comes to hand" {
   bowl(tab, 2, 715, 0)
   expect strips(tab, "fill") == ["url(#face-1)", "url(#face-2)", "url(#face-2)"]
   expect tab.texts(css(".bolt")) == ["6 m", "5 m", "5 m"]
-  expect tab.name_of(css(".bolt:nth-child(3)")) == "Saffron Diamonds, 5 m"
+  expect tab.name_of(css(".slot:nth-child(3) .bolt")) == "Saffron Diamonds, 5 m"
   expect tab.name_of(css(".bolt[aria-pressed=true]")) == "Saffron Diamonds, 6 m"
 }
 
@@ -40,7 +40,7 @@ test "each swatch shows its own bolt's print, and the seller holds the one that'
   tab = open_stall()
   bowl(tab, 0, 715, 0)
   take_aim(tab, 1, 400, 0)
-  expect fills(tab, ".bolt", "rect") == faces([1, 2, 0])
+  expect fills(tab, ".slot", ".bolt rect") == faces([1, 2, 0])
   expect fills(tab, "[aria-label='Next up'] li", "rect") == faces([0, 1, 2])
   expect tab.count(css("#stage > g > .roll [fill='url(#face-2)']")) == 1
 }

@@ -26,8 +26,9 @@ fn describe_advice(bolt: Bolt) -> Text {
 
 fn describe_sale(sale: Sale) -> Text {
   bonus = if sale.bonus > 0 { ", with a chain bonus of {francs(sale.bonus)}" } else { "" }
+  discount = if sale.is_discounted { " at a discount" } else { "" }
   length = meters(sale.layer.strip.length)
-  "{game.name_of(sale.customer)} bought {length} for {francs(sale.price)}{bonus}."
+  "{game.name_of(sale.customer)} bought {length} for {francs(sale.price)}{discount}{bonus}."
 }
 
 fn describe_throw(strip: Strip) -> Text {

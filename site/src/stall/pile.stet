@@ -4,6 +4,7 @@ import ../game
 import ../rules/pile { Layer }
 import ../spotlight
 import ../words { meters, square_meters }
+import ./offer { OfferButton }
 
 pub view PileList() {
   var is_open = false
@@ -44,9 +45,12 @@ view Rows() {
 
 view Row(layer: Layer, area: Int) {
   print = layer.strip.bolt.print
+  (name, length) = (game.prints[print].name(), meters(layer.strip.length))
 
+  // Tab stops at the row's button. A finger gives the row itself the focus, which outlasts the
+  // touch.
   <li
-    tabindex="0"
+    tabindex="-1"
     class.lit={spotlight.layer?.throw == layer.throw}
     on.pointerenter={spotlight.point_at(layer.throw)}
     on.pointerleave={spotlight.point_at(none)}
@@ -57,8 +61,9 @@ view Row(layer: Layer, area: Int) {
       <rect x="-40" y="-28" width="80" height="56" fill="url(#face-{print})"/>
     </svg>
     <div class="about">
-      <b>{game.prints[print].name()}</b>
-      <small>" {meters(layer.strip.length)} long, {square_meters(area)} in view"</small>
+      <b>{name}</b>
+      <small>" {length} long, {square_meters(area)} in view"</small>
     </div>
+    <OfferButton lot={:strip(layer.throw)} name="{length} strip of {name}"/>
   </li>
 }

@@ -47,6 +47,9 @@ test "an empty pile says so, and a strip that met a basket is listed as it lies"
 
 test "pointing at a row or focusing it outlines its strip, for as long as that lasts" {
   tab = open_wednesdays_pile()
+
+  // Opening the list may have scrolled a row under the mouse.
+  tab.hover(css("h1"))
   expect is_dark(tab)
   tab.hover(css(pile_row(3)))
   expect is_lit(tab, hibiscus)
