@@ -4,11 +4,11 @@ import ../rules/floor
 import ../rules/strip { Strip }
 import ../rules/vector { Vector }
 
-// A label reaches no farther than this from its middle.
-const reach = 34.0
+// About how far the largest label reaches from its middle.
+const reach = 38.0
 
-// The parts of a strip's length at which its label may go, from the best to the worst.
-const fractions = [0.2, 0.35, 0.5, 0.65, 0.8, 0.95, 0.05]
+// The parts of a strip's length at which its label may go. Those beside the seller come last.
+const fractions = List.filled_by(20, i => (F64((i + 4) % 20) + 0.5) / 20.0)
 
 // Gives each strip a point on its edge, as clear of the walls and earlier labels as it can be.
 pub fn places(strips: [Strip]) -> List<Vector> {

@@ -1,6 +1,7 @@
-// What's chalked over the cloth: the strips that the plan would sell, and the one that's picked out
-// in the pile's list.
+// What's drawn over the cloth: the strips that the plan would sell, the one that's picked out in
+// the pile's list, and a tag on each that's on offer.
 import ../game
+import ../motion
 import ../rules/course { cloth_width, half_width }
 import ../rules/strip { Strip }
 import ../rules/vector { Vector }
@@ -15,6 +16,14 @@ pub fn sale_color(place: Int) -> Literal { sale_colors[place % sale_colors.size]
 
 pub view Marks() {
   live sold: List<Strip> = game.plan?.sales.map(sale => sale.layer.strip) else []
+  live offered: List<Strip> = game.market.pile.layers
+    .filter(
+      layer => game.market.is_on_offer(:strip(layer.throw)) and motion.moving?.throw != layer.throw
+    )
+    .map(layer => layer.strip)
+
+  // The tags choose first, so that they keep still while the player aims.
+  live points = labels.places(@offered + @sold)
 
   <g class="marks">
     <g class="would-sell">
@@ -23,7 +32,8 @@ pub view Marks() {
     if spotlight.layer is some(layer) {
       <g class="spotlit"><Edge strip={layer.strip} color="#fff"/></g>
     }
-    for place, point in labels.places(@sold) key place { <Number place={place} point={point}/> }
+    for i, strip in @offered key i { <OfferTag print={strip.bolt.print} point={@points[i]}/> }
+    for place, point in @points[@offered.size..] key place { <Number place={place} point={point}/> }
   </g>
 }
 
@@ -43,5 +53,14 @@ view Number(place: Int, point: Vector) {
   <g class="sale-number" transform="translate({point.x} {point.y})">
     <circle r="23" fill={sale_color(place)}/>
     <text y="11">"{place + 1}"</text>
+  </g>
+}
+
+// It has a swatch, since its strip may be buried under another print.
+view OfferTag(print: Int, point: Vector) {
+  <g class="offer-tag" transform="translate({point.x} {point.y})">
+    <rect class="card" x="-33" y="-24" width="66" height="48" rx="9"/>
+    <rect class="swatch" x="-27" y="2" width="54" height="16" rx="4" fill="url(#face-{print})"/>
+    <text y="-3">"Offer"</text>
   </g>
 }

@@ -1,5 +1,5 @@
 import test_tabs { BrowserTab, css }
-import ../playing { go_to, open_stall, take_aim }
+import ../playing { go_to, open_stall, settle, take_aim, toggle_bolt, toggle_strip }
 import ../rules/model { Lie }
 import ./drawing { is_label_on, is_outline_of }
 
@@ -35,4 +35,28 @@ test "the strip that's about to be thrown is outlined if it would go, folds and 
   go_to(tab, "Friday")
   take_aim(tab, 0, 350, 48)
   expect_planned(tab, [Lie { stand: 350.0, angle: 48.0, length: 1600.0 }])
+}
+
+test "an offered bolt's own strip is outlined in place of the old one" {
+  tab = open_stall()
+  go_to(tab, "Wednesday")
+  toggle_bolt(tab, 1)
+  take_aim(tab, 1, 450, -42)
+  expect_planned(tab, [Lie { stand: 450.0, angle: -42.0, length: 600.0 }])
+}
+
+test "a strip that's on offer has a tag once it has landed, until it's withdrawn" {
+  tab = open_stall()
+  toggle_bolt(tab, 1)
+  take_aim(tab, 1, 350, -60)
+  tab.click("Bowl")
+  expect tab.count(css(".offer-tag")) == 0
+  settle(tab)
+  expect is_label_on(tab, css(".offer-tag"), Lie { stand: 350.0, angle: -60.0, length: 500.0 })
+  expect tab.attribute(css(".offer-tag .swatch"), "fill") == "url(#face-1)"
+  take_aim(tab, 1, 450, 30)
+  indigo = Lie { stand: 640.0, angle: -40.0, length: 600.0 }
+  expect_planned(tab, [indigo, Lie { stand: 350.0, angle: -60.0, length: 500.0 }])
+  toggle_strip(tab, 1)
+  expect tab.count(css(".offer-tag")) == 0
 }

@@ -36,8 +36,10 @@ view Row(place: Int, sale: Sale) {
     <span>
       " " <b>{game.name_of(sale.customer)}</b>
       " {meters(sale.layer.strip.length)} for {francs(sale.price)}"
-      if sale.is_discounted { <small>" at a discount"</small> }
-      if sale.bonus > 0 { <small>" + {francs(sale.bonus)} bonus"</small> }
+      <small>
+        if sale.is_discounted { " at a discount" }
+        if sale.bonus > 0 { " + {francs(sale.bonus)} bonus" }
+      </small>
     </span>
   </li>
 }
