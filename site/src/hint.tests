@@ -1,5 +1,5 @@
 import test_tabs { css, wait }
-import ./playing { open_stall, settle }
+import ./playing { go_to, on_offer, open_stall, plan_shown, settle, toggle_bolt }
 
 with test_tabs
 
@@ -37,4 +37,32 @@ test "a pointer that's near her arrow takes her exact aim" {
     tab.point_at(css("#stage"), target.x, target.y)
     expect (tab.value("Aim") == angle) == is_attracted
   }
+}
+
+test "advice is dropped when an offer changes, even if it's still on its way" {
+  tab = open_stall()
+  tab.click("Ask Nana Benz")
+  if each(true, false) { wait(1s) }
+  toggle_bolt(tab, 0)
+  wait(1s)
+  expect tab.count(css(".suggestion")) == 0 and not tab.has_text(css(".commentary"), "Nana Benz")
+}
+
+test "she advises for the offers as they stand, and leaves them alone" {
+  set_time_limit(120s)
+  tab = open_stall()
+  go_to(tab, "Wednesday")
+  tab.click("Ask Nana Benz")
+  wait(1s)
+  expect plan_shown(tab).last() == "Total 57,000 F"
+  first_advice = (tab.value("Walk"), tab.value("Aim"), tab.texts(css(".commentary")))
+
+  // With this bolt on offer, that throw would sell only its own strip.
+  toggle_bolt(tab, 1)
+  expect plan_shown(tab).last() == "Total 9,600 F"
+  tab.click("Ask Nana Benz")
+  wait(1s)
+  expect (tab.value("Walk"), tab.value("Aim"), tab.texts(css(".commentary"))) != first_advice
+  expect plan_shown(tab) == ["1 Essi 7 m for 14,000 F", "Total 14,000 F"]
+  expect on_offer(tab) == ["6 m bolt of Violet Records"]
 }

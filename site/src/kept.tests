@@ -1,5 +1,7 @@
 import test_tabs { BrowserTab, css, open_tab, wait }
-import ./playing { bowl, day_shown, go_to, open_stall, settle, strips, take_aim }
+import ./playing {
+  bowl, day_shown, go_to, on_offer, open_stall, settle, strips, take_aim, toggle_bolt, toggle_strip,
+}
 
 with test_tabs
 
@@ -103,7 +105,7 @@ test "the last tab to throw decides what's kept, and no open tab's game changes"
   expect day_and_takings(second) == ["Tuesday", "22,000 F"]
 }
 
-// Friday after one throw, as the page writes it.
+// Friday after one throw, as the page wrote it before there were offers.
 const kept_friday = `{"day":"friday","seed":8,"throws":[{"slot":0,"stand":350,"angle":48}]}`
 
 test "a damaged day is ignored whole, and the best results survive it" {
@@ -112,7 +114,7 @@ test "a damaged day is ignored whole, and the best results survive it" {
   tab.store(:local, "wax-prints.records", `{"by_day":{"monday":{"stars":3,"takings":65000}}}`)
   tab.store(:local, storage_key, kept_friday)
   tab.reload()
-  expect day_and_takings(tab) == ["Friday", "32,000 F"]
+  expect day_and_takings(tab) == ["Friday", "32,000 F"] and on_offer(tab) == []
 
   (sound, damaged) = each(
     (`{"day"`, "[nonsense"),
@@ -123,6 +125,9 @@ test "a damaged day is ignored whole, and the best results survive it" {
     (`"friday","seed":8`, `"night","seed":9223372036854775807`),
     ("350", "1e999"),
     ("}]", `},{"slot":3,"stand":350,"angle":48}]`),
+    ("}]", `}],"offers":[{"strip":0},null,null,null,null,null]`),
+    ("48", `48,"offers":[null,null,null,{"bolt":3},null,null]`),
+    ("}]", `}],"offers":[null,{"bolt":0}]`),
   )
   tab.store(:local, storage_key, kept_friday.replace(sound, damaged))
   tab.reload()
@@ -132,8 +137,59 @@ test "a damaged day is ignored whole, and the best results survive it" {
   expect tab.name_of(css("[role=option]:nth-child(1) .stars")) == "3 of 3 stars"
 }
 
+// The damaged offers above are written like these, so they aren't ignored just for their spelling.
+test "a kept day reopens with its offers, and each throw's come back as it's taken back" {
+  tab = open_stall()
+  before = `48,"offers":[{"bolt":0},null,null,null,null,null]`
+  after = `}],"offers":[null,null,null,{"bolt":2},null,null]`
+  tab.store(:local, storage_key, kept_friday.replace("48", before).replace("}]", after))
+  tab.reload()
+  expect day_and_takings(tab) == ["Friday", "32,000 F"]
+  expect on_offer(tab).map(offer => offer.first_bytes(9)) == ["15 m bolt"]
+  take_back(tab)
+  expect on_offer(tab).map(offer => offer.first_bytes(9)) == ["16 m bolt"]
+}
+
+test "what's kept has the offers as they stand, while a bolt rolls and once it's taken back" {
+  tab = open_stall()
+  bowl(tab, 0, 715, 0)
+  toggle_bolt(tab, 1)
+  take_aim(tab, 1, 715, 0)
+  tab.click("Bowl")
+  expect on_offer(open_tab("/")) == ["1.8 m strip of Indigo Swallows"]
+  settle(tab)
+  toggle_strip(tab, 1)
+  expect on_offer(open_tab("/")) == []
+  take_back(tab)
+  expect on_offer(open_tab("/")) == ["6 m bolt of Indigo Swallows"]
+}
+
+test "the last tab to change an offer decides what's kept, and the other's offers stay as they are" {
+  first = open_stall()
+  bowl(first, 0, 715, 0)
+  second = open_tab("/")
+  bowl(second, 0, 715, 0)
+  toggle_bolt(second, 0)
+  toggle_bolt(first, 0)
+  third = open_tab("/")
+  expect day_shown(third) == day_shown(first) and on_offer(third) == ["5 m bolt of Scarlet Fish"]
+  expect on_offer(second) == ["6 m bolt of Indigo Swallows"]
+}
+
+test "an offer that can't be saved removes the older copy, and the next one that can keeps it all" {
+  tab = open_stall()
+  bowl(tab, 0, 715, 0)
+  tab.set_storage_full(true)
+  toggle_bolt(tab, 0)
+  expect tab.stored(:local, storage_key) is none
+  tab.set_storage_full(false)
+  toggle_bolt(tab, 1)
+  tab.reload()
+  expect tab.browser_messages() == [] and on_offer(tab).size == 2
+}
+
 type Stage = untouched | one_throw | two_throws | closed
-type Deed = aim | reload | throw | take_back | start_over | another_day | keep_playing
+type Deed = aim | reload | throw | offer | take_back | start_over | another_day | keep_playing
 type Kept = theirs | ours | nothing
 
 // What's kept after a deed in this tab, if another tab saved last. It's from the owner's rules.
@@ -143,7 +199,7 @@ table kept_after(stage: Stage, deed: Deed) -> Kept {
   :untouched  | _                                => :theirs
   :closed     | :take_back                       => :ours
   :closed     | _                                => :theirs
-  _           | :throw                           => :ours
+  _           | :throw or :offer                 => :ours
   :two_throws | :take_back                       => :ours
   _           | _                                => :nothing
 }
@@ -160,6 +216,7 @@ fn carry_out(tab: BrowserTab, deed: Deed) {
     :aim => for key in ["2", "left", "d"] { tab.press_in(css("#stage"), key) }
     :reload => tab.reload()
     :throw => tab.press_in(css("#stage"), "up")
+    :offer => tab.press_in(css("#stage"), "o")
     :take_back => tab.press_in(css("#stage"), "z")
     :start_over => if tab.is_enabled("Start the day over") { tab.click("Start the day over") }
     :another_day | :keep_playing => go_to(tab, "Tuesday")
@@ -176,7 +233,7 @@ fn carry_out(tab: BrowserTab, deed: Deed) {
   settle(tab)
 }
 
-test "only a throw, taking one back or packing up a day that's under way changes what's kept" {
+test "only a throw, taking one back, or an offer on or packing up a begun day changes what's kept" {
   set_time_limit(10m)
   (stage, deed) = (each(Stage.all), each(Deed.all))
   tab = open_stall()
