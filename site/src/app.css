@@ -9,7 +9,8 @@
 
 header { display: flex; flex-wrap: wrap; gap: 0.5rem 1rem; align-items: center; margin-bottom: 0.6rem }
 
-.takings { margin: 0 0 0 auto; font-size: 0.8rem; white-space: nowrap }
+.money { margin-left: auto; font-size: 0.8rem; line-height: 1.1; text-align: right; white-space: nowrap }
+.takings { margin: 0 }
 .takings b { font-size: 1.3rem; font-variant-numeric: tabular-nums }
 
 main {

@@ -13,7 +13,7 @@ import ./stall/bolts { Bolts }
 import ./stall/commentary { Commentary }
 import ./stall/customers { Customers }
 import ./stall/pile { PileList }
-import ./stall/plan { PlannedSales }
+import ./stall/plan { PlannedRise, PlannedSales }
 import ./words { francs }
 
 view Page() {
@@ -28,11 +28,14 @@ view Page() {
     <header>
       <h1>"Unroll the Wax Prints"</h1>
       <DayPicker/>
-      <p class="takings">
-        <span class="wide-only">"Takings "</span>
-        <b>{francs(game.market.takings())}</b>
-        if game.day.target is some(target) { " of {francs(target)}" }
-      </p>
+      <div class="money">
+        <p class="takings">
+          <span class="wide-only">"Takings "</span>
+          <b>{francs(game.market.takings())}</b>
+          if game.day.target is some(target) { " of {francs(target)}" }
+        </p>
+        <PlannedRise/>
+      </div>
       <div class="toolbar"><Toolbar/></div>
     </header>
     <main>

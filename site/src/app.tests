@@ -1,5 +1,5 @@
 import test_tabs { BrowserTab, css, open_tab }
-import ./playing { bowl, go_to, open_stall, settle, take_aim }
+import ./playing { bowl, go_to, on_offer, open_stall, pile_row, settle, take_aim, ticked }
 
 with test_tabs
 
@@ -37,7 +37,10 @@ fn show_long_figures(tab: BrowserTab) {
 }
 
 fn spilling(tab: BrowserTab) -> List<Text> {
-  boxes: List<Text> = ["html", "header", "main", "section", ".customer", ".figures", ".commentary"]
+  boxes: List<Text> = [
+    "html", "header", "main", "section", ".customer", ".figures", ".commentary", ".slot", ".offer",
+    ".plan",
+  ]
   boxes.filter(box => tab.overflows_horizontally(css(box)))
 }
 
@@ -58,7 +61,9 @@ const sideways_phones = [(844, 390), (667, 375), (568, 320), (932, 430), (667, 3
 
 // The parts that a player needs for a throw, of which any isn't wholly in the window.
 fn out_of_sight(tab: BrowserTab, width: Int, height: Int) -> List<Text> {
-  parts: List<Text> = ["#stage", ".seller", ".customer", ".figures", ".bolt", ".controls button"]
+  parts: List<Text> = [
+    "#stage", ".seller", ".customer", ".figures", ".bolt", ".offer", ".rise", ".controls button",
+  ]
   parts.filter(part => {
     tab.count(css(part)) != tab.bounding_boxes(css(part)).count(box => {
       0.0 <= box.x
@@ -107,6 +112,54 @@ test "the longest figures and their tick fit any phone held sideways" {
       expect figures.y + figures.height <= cards[place].y + cards[place].height
     }
   }
+}
+
+fn aim_at_wednesdays_chain(tab: BrowserTab, width: Int, height: Int) {
+  tab.resize(width, height)
+  go_to(tab, "Wednesday")
+  take_aim(tab, 1, 450, -42)
+  settle(tab)
+}
+
+test "a phone held either way shows the plan's total with all that a throw needs" {
+  set_time_limit(5m)
+  tab = open_stall(is_touch_screen: true)
+  aim_at_wednesdays_chain(tab, 390, 800)
+  for (width, height) in sideways_phones[..] + [(390, 800)] {
+    tab.resize(width, height)
+    expect out_of_sight(tab, width, height) == [] and spilling(tab) == []
+    expect tab.texts(css(".rise")) == ["This throw +57,000 F"]
+    expect ticked(tab) == ["Mawusi", "Essi", "Ama"] and tab.texts(css(".bolt")).size == 3
+  }
+
+  take_aim(tab, 0, 400, 0)
+  expect tab.texts(css(".rise")) == ["This throw sells nothing"]
+
+  // The news of three sales takes several lines, which are above Bowl.
+  bowl(tab, 1, 450, -42)
+  take_aim(tab, 0, 400, 0)
+  expect out_of_sight(tab, 390, 800) == []
+}
+
+test "a finger can open the pile and make offers, with the floor in view and nothing thrown" {
+  set_time_limit(5m)
+  (width, height) = each((844, 390), (667, 375), (390, 800))
+  tab = open_stall(is_touch_screen: true)
+  aim_at_wednesdays_chain(tab, width, height)
+  tab.tap(css(".slot:nth-child(2) .offer"))
+  expect tab.texts(css(".rise")) == ["This throw +9,600 F"]
+  tab.tap("The pile")
+  tab.tap(css("{pile_row(3)} .offer"))
+  expect not out_of_sight(tab, width, height).has("#stage") and spilling(tab) == []
+  expect on_offer(tab) == ["6 m bolt of Violet Records", "7 m strip of Scarlet Hibiscus"]
+  expect tab.is_disabled("Take back the throw") and tab.value("Aim") == "-42"
+}
+
+test "a laptop shows the whole of a chain's plan under the floor" {
+  tab = open_stall()
+  aim_at_wednesdays_chain(tab, 1366, 680)
+  plan = tab.bounding_box(css(".plan"))
+  expect plan.y + plan.height <= 680.0 and tab.texts(css(".plan li")).size == 3
 }
 
 test "nothing that's pressed at random breaks it" {

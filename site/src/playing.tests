@@ -71,14 +71,18 @@ pub fn plan_shown(tab: BrowserTab) -> List<Text> { tab.texts(css(".plan li, .pla
 pub fn first_words(texts: [Text]) -> List<Text> { texts.map(text => "{text.cut(' ').0}") }
 
 // The names of those at the stall who have a tick.
-pub fn ticked(tab: BrowserTab) -> List<Text> { first_words(tab.texts(css(".customer", showing: "✓"))) }
+pub fn ticked(tab: BrowserTab) -> List<Text> {
+  first_words(tab.texts(css(".customer", showing: "✓")))
+}
 
 // A row of the pile's list, counting from 1 at the top.
 pub fn pile_row(row: Int) -> Text { ".pile li:nth-child({row})" }
 
 pub fn pile_shown(tab: BrowserTab) -> List<Text> { tab.texts(css(".pile .about")) }
 
-pub fn toggle_bolt(tab: BrowserTab, slot: Int) { tab.click(css(".slot:nth-child({slot + 1}) .offer")) }
+pub fn toggle_bolt(tab: BrowserTab, slot: Int) {
+  tab.click(css(".slot:nth-child({slot + 1}) .offer"))
+}
 
 pub fn open_pile(tab: BrowserTab) {
   if tab.attribute(css(".pile .opener"), "aria-expanded") == "false" { tab.click("The pile") }

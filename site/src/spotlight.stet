@@ -26,4 +26,6 @@ task forget_missing_strips {
   if not is_on_floor(@focused) { @focused = none }
 }
 
-fn is_on_floor(throw: Int?) -> Bool { game.market.pile.layers.any(layer => some(layer.throw) == throw) }
+fn is_on_floor(throw: Int?) -> Bool {
+  game.market.pile.layers.any(layer => some(layer.throw) == throw)
+}

@@ -28,17 +28,12 @@ section { display: grid; gap: 0.6rem; align-content: start }
 .controls input { grid-column: 2; min-width: 0; width: 100% }
 .controls button { grid-area: 1 / 2 / 3; height: auto; font-size: 1.15rem; font-weight: 700 }
 
-@media (max-width: 52rem) {
-  section { gap: 0.4rem }
-  h2 { position: absolute; clip-path: inset(50%) }
-}
-
-/* On a phone that's held sideways, the bolts that are still to come go below Bowl. */
-@media (min-width: 35rem) and (max-height: 32rem) {
+/* On a phone, the bolts that are still to come go below Bowl. */
+@media (max-width: 52rem), (max-height: 32rem) {
   section { gap: 0.3rem }
   h2 { position: absolute; clip-path: inset(50%) }
   .at-hand { gap: 0.4rem; min-height: 2.75rem }
-  .slot { grid-template-columns: minmax(0, 1fr) 1.8rem; font-size: 0.62rem }
+  .slot { grid-template-columns: minmax(0, 1fr) max(1.8rem, 33%); font-size: 0.62rem }
   .bolt { gap: 0; padding: 0.2rem 0.2rem 0; font-size: 0.8rem; line-height: 1.25 }
   .bolt svg { height: 1.5rem }
   .controls { grid-row: 2; grid-template-columns: 1fr 4.5rem; gap: 0 0.5rem }

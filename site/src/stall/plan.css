@@ -29,6 +29,9 @@ p { flex: 1; margin: 0 }
 .total { flex: none; text-align: right }
 .total b { display: block; font-size: 1.05rem }
 
+.rise { display: none; height: 1rem; line-height: 1rem }
+.rise b { color: var(--gain); font-size: 0.9rem }
+
 /* On a phone, each sale has a line of its own. */
 @media (max-width: 52rem), (max-height: 32rem) {
   .plan { flex-direction: column; gap: 0.3rem; align-items: stretch; min-height: 8rem }
@@ -36,4 +39,5 @@ p { flex: 1; margin: 0 }
   ol { flex-direction: column }
   small { display: inline-block; white-space: pre }
   .total b { display: inline }
+  .rise { display: block }
 }

@@ -18,6 +18,16 @@ pub view PlannedSales() {
   </section>
 }
 
+// A phone has to scroll to the list, so there the total is shown under the takings too.
+pub view PlannedRise() {
+  <p class="rise">
+    if game.plan is some(plan) {
+      "This throw "
+      if plan.sales.is_empty() { "sells nothing" } else { <b>"+{francs(plan.total)}"</b> }
+    }
+  </p>
+}
+
 view Listed(plan: Plan) {
   <ol>
     for place, sale in plan.sales key place { <Row place={place} sale={sale}/> }
