@@ -14,4 +14,18 @@ dt { font-size: inherit; text-align: left }
 dd { margin: 0; text-align: right; font-variant-numeric: tabular-nums }
 .total { padding-top: 0.4rem; border-top: 2px solid var(--rule); color: inherit; font-size: 1.2rem; font-weight: 700 }
 
-.choices { justify-content: center }
+/* One of these takes the focus. If it were out of view, the browser would scroll past the stars. */
+.results { padding-bottom: 0 }
+.choices { position: sticky; bottom: 0; justify-content: center; padding: 0.4rem 0 1.2rem; background: var(--popover) }
+
+/* On a phone that's held sideways, the accounts go beside the verdict. */
+@media (min-width: 35rem) and (max-height: 32rem) {
+  .results { width: 42rem; padding: 0.8rem 1rem 0 }
+  .closing { grid-template-columns: 1fr 1fr; gap: 0.3rem 1.2rem }
+  .closing > * { grid-column: 1 }
+  .closing h2 { font-size: 1.05rem }
+  .rating { font-size: 2.2rem }
+  .buyers div { max-width: 3.2rem }
+  .closing dl { grid-area: 1 / 2 / 5; align-self: start }
+  .closing .choices { grid-column: 1 / -1; padding-bottom: 0.7rem }
+}

@@ -15,7 +15,7 @@ pub view Closing() {
     "The stall has closed. " <button on.click={@is_open = true}>"See the results"</button>
   </p>
   if @is_open {
-    <dialog.Dialog aria-labelledby="closing-title" on.close={@is_open = false}>
+    <dialog.Dialog class="results" aria-labelledby="closing-title" on.close={@is_open = false}>
       <div class="closing">
         <Verdict market={game.market}/>
         <div class="buyers">
