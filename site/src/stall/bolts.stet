@@ -24,7 +24,7 @@ pub view Bolts() {
       }
       if at_hand.is_empty() { <p class="muted">"You've thrown them all."</p> }
     </div>
-    <Queue label="Next up">
+    <Queue label="Next up" count={game.market.bolts.size - at_hand.size}>
       for i, bolt in game.market.bolts[at_hand.size..] key i {
         <Waiting print={bolt.print} amount={meters(bolt.length)}/>
       }

@@ -14,7 +14,7 @@ pub view Customers() {
       for customer in at_stall { <Card customer={customer}/> }
       if at_stall.is_empty() { <p class="nobody muted">"Everybody has her cloth."</p> }
     </div>
-    <Queue label="In line">
+    <Queue label="In line" count={game.market.line.size - at_stall.size}>
       for customer in game.market.line[at_stall.size..] {
         <Waiting
           print={customer.print}

@@ -1,11 +1,17 @@
 // A row of small swatches, for the bolts or the customers that are still to come.
+import icons { Icon }
 import ../frame/keys
 import ../game
 
-pub view Queue(label: Str, children: view()) {
-  <div class="queue">
+pub view Queue(label: Str, count: Int, children: view()) {
+  var scrolled = 0.0
+
+  <div class="queue" style.--count={count} style.--scrolled="{@scrolled}px">
     <span class="muted" aria-hidden="true">{label}</span>
-    <ol aria-label={label} on.keydown={keys.keep_arrows(event)}>children()</ol>
+    <ol aria-label={label} on.keydown={keys.keep_arrows(event)} on.scroll={@scrolled = event.left}>
+      children()
+    </ol>
+    <b class="more" aria-hidden="true"><Icon name={icons.ellipsis}/></b>
   </div>
 }
 
