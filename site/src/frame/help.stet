@@ -1,6 +1,6 @@
 import widgets/dialog
 import widgets/shortcuts
-import ../rules/market { chain_bonus, price_per_meter, spare_bolt_bonus }
+import ../rules/market { chain_bonus, discount_price_per_meter, price_per_meter, spare_bolt_bonus }
 import ../words { francs }
 import ./keys
 
@@ -35,7 +35,30 @@ view Rules() {
       <b>"Sell. "</b>
       "A customer who sees enough of her print buys the lowest strip of it that she can see, "
       "at {francs(price_per_meter)} a meter. That uncovers what was beneath, but may leave too "
-      "little for another who wants the same print. A ✓ as you aim means that she'll buy."
+      "little for another who wants the same print."
+    </li>
+    <li>
+      <b>"Read the plan. "</b>
+      "As you aim, it lists every sale that the throw would make, and the total that your takings "
+      "would rise by. Each strip that would go is outlined, with its sale's number. "
+      "A ✓ means that she'll buy, at the stall or in line. Her figure is from before any sale, "
+      "so she can have a ✓ even if it falls."
+    </li>
+    <li>
+      <b>"Look through the pile. "</b>
+      "Open it to list the strips on the floor, top first. "
+      "Point at a row, touch it or Tab to it, and its strip is outlined."
+    </li>
+    <li>
+      <b>"Make an offer. "</b>
+      "Press Offer on a strip in the pile or a bolt at hand, and again to withdraw it. "
+      "A buyer takes the offered strip of her print if she can see any of it, face up. "
+      "If she'd have taken another, she gets a discount, and pays "
+      "{francs(discount_price_per_meter)} a meter. "
+      "Each print has one offer at most, which lasts until it's withdrawn or sold, "
+      "and a bolt's passes to its strip. An offer makes no sale by itself, and can't change "
+      "during a throw. Taking back a throw brings back its offers, and Nana Benz advises for "
+      "yours as they stand."
     </li>
     <li>
       <b>"Earn more. "</b>

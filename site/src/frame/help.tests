@@ -1,0 +1,12 @@
+import test_tabs { css }
+import ../playing { open_stall }
+
+test "the help explains the plan, the pile and offers, with both prices" with test_tabs {
+  tab = open_stall()
+  tab.click("How to play")
+  for words in [
+    "Read the plan.", "the pile.", "Make an offer.", "2,000 F a meter", "1,600 F a meter",
+  ] {
+    expect tab.has_text(css(".help"), words)
+  }
+}
