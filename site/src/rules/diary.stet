@@ -75,7 +75,11 @@ pub fn Diary.replay(self) -> Progress? {
 
   if @throws.is_empty() or not @day.can_have(@seed) { return none }
   var market = @day.open(@seed), history = List<Turn>()
+  spec opening = market
   for entry in @throws {
+    invariant (history.first()?.market else market).differs_only_in_offers(opening)
+    invariant every i, turn in history { turn.leads_to(history.get(i + 1)?.market else market) }
+
     aim = Aim(entry.stand, entry.angle)
     if aim.stand != entry.stand or aim.angle != entry.angle { return none }
     if not (0 <= entry.slot < market.at_hand().size) { return none }

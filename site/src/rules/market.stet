@@ -329,6 +329,14 @@ pub fn Market.play(edit self, slot: Int, aim: Aim) {
   // The earlier sales stand.
   claim @sales.size >= old @sales.size and identical(@sales[..old @sales.size], old @sales[..])
 
+  // A seller who offers nothing loses nothing to a discount, and finds nothing on offer afterward.
+  claim if every print in 0..print_count { old @offers[print] is none } {
+    every print in 0..print_count { @offers[print] is none }
+      and every i in old @sales.size..@sales.size {
+        not @sales[i].is_discounted and @sales[i].price == @sales[i].layer.strip.length / 10 * 200
+      }
+  }
+
   @bowl(slot, aim)
   while @sell() is not none {}
 }
