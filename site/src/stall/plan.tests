@@ -1,5 +1,7 @@
-import test_tabs { css, wait }
-import ../playing { bowl, go_to, open_stall, plan_shown, settle, take_aim, ticked }
+import test_tabs { BrowserTab, css, wait }
+import ../playing {
+  bowl, go_to, open_stall, plan_shown, settle, take_aim, ticked, toggle_bolt, toggle_strip, strips,
+}
 
 with test_tabs
 
@@ -68,4 +70,50 @@ test "there's a plan just while the guide is drawn, and it says when nobody woul
 
   tab.press("left")
   expect tab.count(css(".guide")) == 1 and plan_shown(tab) != []
+}
+
+fn amount(tab: BrowserTab, selector: Str) -> Int {
+  figure = tab.texts(css(selector)).join("").replace(",", "").replace(" F", "")
+  figure.to_int() else panic("{selector} isn't an amount")
+}
+
+// Rewords a line of the plan as the news would give it.
+fn as_news(line: Str) -> Text {
+  [_, name, ..] = line.words().list() else panic("a line has a number and a name")
+  terms = line.cut_text("{name} ").1 else panic("a line has terms")
+  "{name} bought {terms.replace(" bonus", "").replace(" + ", ", with a chain bonus of ")}."
+}
+
+test "through a whole day of offers, the page does just what each plan said" {
+  set_time_limit(5m)
+  tab = open_stall()
+  go_to(tab, each("Wednesday", "Night market"))
+  aims = [(450, -42), (250, 42), (50, 60), (750, -48), (550, -30), (350, 36)]
+  var throws = 0, news = ""
+  while tab.count(css(".closing")) == 0 {
+    (stand, angle) = aims[throws % aims.size]
+    slot = (throws + 1) % tab.count(css(".bolt"))
+    if throws % 2 == 1 {
+      toggle_bolt(tab, slot)
+    } else if throws > 0 and strips(tab, "width") != [] {
+      toggle_strip(tab, 1)
+    }
+
+    take_aim(tab, slot, stand, angle)
+    sales = tab.texts(css(".plan li:not(.spare)"))
+    due = amount(tab, ".takings b") + amount(tab, ".plan .total b")
+    expect tab.count(css(".tick")) == sales.size and tab.count(css(".sale-number")) == sales.size
+    left = tab.count(css(".strip")) + 1 - sales.size
+    bowl(tab, slot, stand, angle)
+    expect amount(tab, ".takings b") == due and tab.count(css(".strip")) == left
+    if sales != [] and tab.count(css(".closing")) == 0 {
+      said = sales.map(sale => as_news(sale)).join(" ")
+      expect tab.texts(css(".commentary")) == [said]
+      news.add(said)
+    }
+
+    throws += 1
+  }
+
+  expect news.contains("at a discount")
 }
