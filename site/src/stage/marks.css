@@ -1,4 +1,4 @@
-.marks { pointer-events: none }
+g { pointer-events: none }
 
 .casing, .edge { fill: none; stroke-linejoin: round }
 .casing { stroke: #1c1633; stroke-width: 9 }

@@ -14,8 +14,18 @@ const sale_colors: List<Literal> = ["#ffe14d", "#7df9ff", "#ff9ff3", "#b6ff6b"]
 // Strips often lie edge to edge, so each sale's outline and number share a color of their own.
 pub fn sale_color(place: Int) -> Literal { sale_colors[place % sale_colors.size] }
 
-pub view Marks() {
-  live sold: List<Strip> = game.plan?.sales.map(sale => sale.layer.strip) else []
+live sold: List<Strip> = game.plan?.sales.map(sale => sale.layer.strip) else []
+
+pub view Edges() {
+  <g class="would-sell">
+    for place, strip in @sold key place { <Edge strip={strip} color={sale_color(place)}/> }
+  </g>
+  if spotlight.layer is some(layer) {
+    <g class="spotlit"><Edge strip={layer.strip} color="#fff"/></g>
+  }
+}
+
+pub view Labels() {
   live offered: List<Strip> = game.market.pile.layers
     .filter(
       layer => game.market.is_on_offer(:strip(layer.throw)) and motion.moving?.throw != layer.throw
@@ -25,13 +35,7 @@ pub view Marks() {
   // The tags choose first, so that they keep still while the player aims.
   live points = labels.places(@offered + @sold)
 
-  <g class="marks">
-    <g class="would-sell">
-      for place, strip in @sold key place { <Edge strip={strip} color={sale_color(place)}/> }
-    </g>
-    if spotlight.layer is some(layer) {
-      <g class="spotlit"><Edge strip={layer.strip} color="#fff"/></g>
-    }
+  <g>
     for i, strip in @offered key i { <OfferTag print={strip.bolt.print} point={@points[i]}/> }
     for place, point in @points[@offered.size..] key place { <Number place={place} point={point}/> }
   </g>

@@ -5,7 +5,7 @@ import ../motion
 import ../rules/floor
 import ./cloth { Cloth }
 import ./guide { Arrow, Guide }
-import ./marks { Marks }
+import ./marks { Edges, Labels }
 import ./pointer
 import ./rolls { Sheen }
 import ./scenery { Baskets, Ground, Walls, stage_height, stage_width, wall }
@@ -35,6 +35,7 @@ pub view Stage() {
       aim={game.aim}
       bolt={if game.can_bowl { game.market.at_hand()[game.slot] } else { none }}
     />
+    <Labels/>
     if game.selling is some(sale) { <PriceTag key={sale.customer.id} sale={sale}/> }
   </svg>
 }
@@ -49,7 +50,7 @@ view WithinWalls() {
       <Outline strip={sale.layer.strip} length={motion.length_of(sale.layer)}/>
     }
     if game.planned is some(planned) { <Guide strip={planned}/> }
-    <Marks/>
+    <Edges/>
     if hint.suggestion is some(throw) { <Arrow aim={throw.aim}/> }
   </g>
 }
