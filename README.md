@@ -6,8 +6,9 @@ stops it. There are six set days, with three stars to win on each, and a night m
 afresh and lasts until your bolts run out. Every print is generated from a seed.
 
 Pick a bolt, press the floor to aim, and let go to bowl. Drag the seller to move her. While you aim,
-each customer's bar shows what the throw would change. The sliders and the keyboard work too: press
-`?` for the keys. You can take back any throw, or ask Nana Benz for a hint.
+each customer's bar shows what the throw would change, and the plan shows what it would sell. Offer a
+bolt, or a strip from the pile's list, to have a say in which strip goes. The sliders and the
+keyboard work too: press `?` for the keys. You can take back any throw, or ask Nana Benz for a hint.
 
 It's written in Stet, whose pages are experimental, and it has been tried only in Chromium.
 
@@ -78,13 +79,22 @@ The rules are in site/src/rules, which has no vars or views. These are proved, o
   before any sale.
 - **The first at the stall who sees enough buys,** and only she leaves. Asked for a sale, the market
   makes one exactly when there's such a customer.
-- **A sale removes exactly one strip,** the lowest of her print that she can see. The others lie as
-  they did, and face-up cloth beneath it counts again wherever no other strip covers it.
+- **A sale removes exactly one strip,** which has her print and which she can see, whatever is on
+  offer. It's the offered one if she can see that, and otherwise the lowest. The others lie as they
+  did, and face-up cloth beneath it counts again wherever no other strip covers it.
+- **She gets a discount just when she passes over a lower strip for the offered one.** So a throw
+  that's made with no offers sells at the full price, and leaves none.
+- **An offer stays with its cloth.** It's always a strip on the floor or a bolt at hand, one at most
+  for each print. A throw passes a bolt's offer to its strip, and a sale ends only the sold strip's.
+  Making or withdrawing one changes nothing in the market but that print's offer.
+- **The plan has just the sales that a whole turn makes:** the same buyers, strips, order and money.
+  Its total is the rise in takings, and is the sum of those sales and any spare bolts.
 - **The stock and the money add up.** A sale's price and bonus, the takings and the stars are as
   listed below. A sale brings two bolts from the storeroom while it has them, and loses none.
 - **A kept day that's accepted is just what its throws give.** It has every throw that was written,
-  each of a bolt at hand, played in order from the day's opening, and it hasn't ended. So each throw
-  has used its bolt, and there's one sale for each customer who has left.
+  each of a bolt at hand, played in order from the day's opening with the offers that were written,
+  and it hasn't ended. So each throw has used its bolt, there's one sale for each customer who has
+  left, and nothing was offered that wasn't on the floor or at hand.
 
 The proofs stop at the geometry and at the page. These are only tested:
 
@@ -98,16 +108,21 @@ The proofs stop at the geometry and at the page. These are only tested:
 - **That the page draws what customers count.** For a few throws, the cloth and the guide are read
   back and compared with the model at every spot. Chromium is asked what lies at some 60 points, on
   the floor and beyond a wall.
-- **That a ✓ means a sale.** It's tried at just enough, at one spot less, and with two customers who
-  want one print, and with each bolt at hand. Somebody who'll see enough only after another sale
-  gets none.
+- **That the page shows the plan, and then does it.** It makes a turn's sales one at a time, and
+  they're compared with the plan through two whole days of offers. Outlines are read back at every
+  spot. Random days are also compared with a plain model of selling, rules/trade.tests.
+- **That a ✓ means a sale.** It's tried at just enough, at one spot less, with two customers who
+  want one print, with each bolt at hand, in line, and where her figure falls or stays.
+- **When offers can change, and which come back** with a throw that's taken back, or a fresh day.
+- **That the set days pay what they did before there were offers,** on one winning game of each.
 - **That the day you left is the one that's kept:** writing it down, accepting every day that could
   be played and refusing impossible deals, when it's saved or forgotten, two tabs, and full storage.
-- **That a sideways phone shows all that a throw needs,** in six windows from 568 by 320 up.
+- **That a phone shows all that a throw needs,** in six sideways windows from 568 by 320 up, and
+  upright at 390 by 800.
 - **That the page makes every sale that's due,** by a `tested claim` after each event in its tests.
 - **The rest:** a bolt's thinning and speeding up, the areas shown while cloth is moving, that three
-  stars can be won on each set day, when a day ends, the prints, the hints, the controls and the
-  saved results.
+  stars can be won on each set day, when a day ends, the prints, the hints, the pile's list,
+  the controls and the saved results.
 
 No test looks at pixels or listens to the sounds. It isn't proved that nothing panics. An index, a
 sum or a `require` that the compiler can't settle, such as that the bolt to throw is at hand, is
@@ -122,26 +137,32 @@ checked at run time.
   served, each spare bolt earns 5,000 F.
 - Serving at least half of the customers wins one star, serving all wins two, and reaching the day's
   target as well wins three. Hints and throws that are taken back cost nothing.
-- Holding a key down makes or takes back only one throw.
+- `O` offers the bolt that's held, or withdraws it. A bolt's Offer button doesn't pick it up.
+- Changing an offer puts away Nana Benz's advice, since it was for the offers as they stood.
+- Holding a key down makes or takes back only one throw, or one offer.
 - A slider or a scrolling row that has the focus keeps the arrow keys, which otherwise aim and bowl.
+  The pile's list keeps the up arrow.
+- While cloth is moving, the pile's list gives the areas as they are with every strip laid whole.
 - The browser keeps each day's best result, from the moment of its last throw, and whether sound is
   on. If no day is kept, the page opens on the first that has fewer than two stars.
 - Starting a night over keeps its deal. "Play again", or coming from another day, deals a new one.
-- A phone that's held sideways shows the floor, the customers' figures, the bolts at hand and Bowl
-  together. The rest may need scrolling, and the title and the names of the customers' prints are
-  left out. That's in any window that's at least 560 pixels wide and at most 512 high.
+- A phone shows the floor, the customers' figures, the bolts at hand, Bowl and the plan's total
+  together. The total is under the takings, and the pile and the plan's list are below Bowl.
+- Held sideways, it leaves out the title, and the floor stays in view while the stall scrolls.
+  That's in any window that's at least 560 pixels wide and at most 512 high.
 
 ## The code
 
 | In site/src | |
 |-|-|
-| rules/ | Folding (course.stet), the pile, the market, the days, replaying one (diary.stet) and the hint's search |
+| rules/ | Folding (course.stet), the pile, the market, a throw's plan, the days, replaying one (diary.stet) and the hint's search |
 | prints/ | Motifs and colorways, and the SVG patterns that are made from them |
-| game, motion, hint, kept, records, balafon | The page's state, what it saves, animation and sound |
-| stage/, stall/, frame/ | Views of the floor, of the customers and bolts, and of the page round them |
+| game, motion, hint, kept, records, spotlight, balafon | The page's state, what it saves, animation and sound |
+| stage/, stall/, frame/ | Views of the floor, of the customers, bolts, plan and pile, and of the page round them |
 
-A kept day is only its deal and its throws. So a change to a day's stock, to the night's deal or to
-the rules also changes a day that somebody has kept. Change the key in kept.stet with it.
+A kept day is only its deal, its throws and its offers. So a change to a day's stock, to the night's
+deal or to the rules also changes a day that somebody has kept. Change the key in kept.stet with it.
+A build from before offers would replay a kept day without them.
 
 It uses Stet's look, icons, dialog, menus, tooltips and shortcuts. It leaves out:
 
@@ -149,3 +170,5 @@ It uses Stet's look, icons, dialog, menus, tooltips and shortcuts. It leaves out
 - tabs for the days, since their arrow keys would change the day when a player meant to aim.
 - extra/undo, which can't list its steps, and they are what's saved of a day.
 - extra/data_table, since the day's accounts are five labeled sums, with no rows to sort or search.
+  The plan and the pile are short lists whose order is their meaning, and a sideways phone has no
+  room for the pile's four columns.
