@@ -148,8 +148,9 @@ checked at run time.
 - Starting a night over keeps its deal. "Play again", or coming from another day, deals a new one.
 - A phone shows the floor, the customers' figures, the bolts at hand, Bowl and the plan's total
   together. The total is under the takings, and the pile and the plan's list are below Bowl.
-- Held sideways, it leaves out the title, and the floor stays in view while the stall scrolls.
-  That's in any window that's at least 560 pixels wide and at most 512 high.
+- Held sideways, it leaves out the title and the names of the customers' prints, and the floor stays
+  in view while the stall scrolls. That's in any window that's at least 560 pixels wide and at most
+  512 high.
 
 ## The code
 
