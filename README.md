@@ -23,8 +23,10 @@ It's written in Stet, whose pages are experimental, and it has been tried only i
 - **Who buys first?** The first satisfied customer of the three at the stall. The floor is judged
   once the bolt has stopped, and again after each sale. So if two want the same print, the first
   may leave too little for the second, whose forecast then has a full bar but no ✓.
-- **Is an offer kept before the day's first throw?** No. The day isn't under way yet, so a reload
-  loses the offer, and another tab's kept day is left alone.
+- **Does a press on the floor bowl if it begins in a throw's first 0.4 seconds, and ends after
+  them?** Yes. Letting go is what bowls, so that's the moment that counts.
+- **At night, can she throw a bolt that a sale is about to bring?** Not until it's shown at hand. So
+  after her last bolt, she waits for that throw's first sale.
 
 ## Rules that the owner has settled
 
@@ -40,6 +42,16 @@ It's written in Stet, whose pages are experimental, and it has been tried only i
   - An offer changes no figure, bonus or target, and makes no sale by itself.
   - Taking back a throw restores the offers as they were when it was let go. A fresh day has none.
   - Nana Benz advises for the offers as they stand, and never changes them.
+  - An offer that's made before the day's first throw isn't kept. The day isn't under way yet, so a
+    reload loses the offer, and another tab's kept day is left alone.
+- **She needn't wait for a throw to play out.** Meanwhile she can pick up a bolt, walk, aim and bowl,
+  and the new bolt leaves her hands at once. A player who waits sees all of the throw.
+  - One press throws one bolt at most. Nothing bowls in a throw's first 0.4 seconds, and such a
+    press isn't saved up. Nothing bowls with no bolt left.
+  - The guide comes back as soon as she picks up a bolt, moves a slider, presses an aiming or walking
+    key, or presses the floor. A mouse that only passes over the floor brings it back once the throw
+    has played out. Aiming alone hurries and stops nothing.
+  - Each throw is taken back by itself. Offers and Nana Benz wait until no throw is playing out.
 - **The plan is exactly what the throw then does.** Whenever the guide is drawn, it lists each sale
   in order, outlines and numbers its strip, and gives the rise in takings, spare bolts included.
   Just those who would buy get a ✓, at the stall or in line. The figures are from before any sale.
@@ -137,6 +149,11 @@ checked at run time.
   served, each spare bolt earns 5,000 F.
 - Serving at least half of the customers wins one star, serving all wins two, and reaching the day's
   target as well wins three. Hints and throws that are taken back cost nothing.
+- Bowling while a throw plays out finishes that throw at once: its strip lies whole, and its sales
+  are made and paid. The day goes just as it would have if she'd waited.
+- So a guide that's drawn during a throw, and its plan and forecasts, are for the floor as that throw
+  will leave it. A customer whom it's about to serve gets no forecast or ✓. If it ends the day,
+  there's no guide, and nothing bowls.
 - `O` offers the bolt that's held, or withdraws it. A bolt's Offer button doesn't pick it up.
 - Changing an offer puts away Nana Benz's advice, since it was for the offers as they stood.
 - Holding a key down makes or takes back only one throw, or one offer.
