@@ -36,6 +36,17 @@ test "the pile lists the strips top first, and follows the floor" {
   expect pile_shown(tab) == []
 }
 
+test "two strips of one print are each listed with their own area" {
+  tab = open_stall()
+  bowl(tab, 1, 350, -60)
+  tab.click("The pile")
+  expect pile_shown(tab) == [
+    "Scarlet Fish 5 m long, 3.1 m² in view",
+    "Indigo Swallows 6 m long, 5.4 m² in view",
+    "Scarlet Fish 6 m long, 3.7 m² in view",
+  ]
+}
+
 test "an empty pile says so, and a strip that met a basket is listed as it lies" {
   tab = open_stall()
   go_to(tab, "Tuesday")
