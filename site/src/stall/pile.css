@@ -9,7 +9,7 @@ ol { max-height: min(13rem, 60dvh); margin: 0; padding: 0 0.25rem 0.25rem; overf
 
 li {
   display: grid;
-  grid-template: minmax(2rem, auto) / 2.3rem minmax(0, 1fr) minmax(2.8rem, 22%);
+  grid-template: minmax(2.25rem, auto) / 2.3rem minmax(0, 1fr) minmax(3.8rem, 26%);
   gap: 0.4rem;
   margin: 0;
   padding: 0.2rem 0.3rem;
@@ -20,4 +20,5 @@ li {
 
 .lit { background: var(--track) }
 li > svg { align-self: center; border-radius: 5px }
+li > :global(.offer) { padding: 0.25rem 0.35rem }
 .about { display: grid; align-content: center; font-size: 0.85rem; line-height: 1.2 }
