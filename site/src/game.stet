@@ -8,7 +8,7 @@ import ./records
 import ./rules/aim { Aim }
 import ./rules/days { Day }
 import ./rules/diary { Turn }
-import ./rules/market { Customer, Lot, Sale }
+import ./rules/market { Customer, Lot, Market, Sale }
 import ./rules/plan { Plan }
 import ./rules/strip { Strip }
 import ./rules/vector { Vector }
@@ -20,13 +20,24 @@ const names: List<Text> = [
 
 const straight_ahead = Aim(400.0, 0.0)
 
+// Nothing bowls for this long after a throw, so that a double click or tap throws one bolt.
+const recovery_time = 400ms
+
 // The day that was under way as the page opened, if there was one.
 var reopened = kept.reopen()
 
 pub var day = @reopened?.day else records.first_unfinished()
 pub var seed = @reopened?.seed else seed_for(@day)
-pub var market = @reopened?.market else @day.open(@seed)
 var history: List<Turn> = @reopened?.history else []
+
+// The market as it's shown. While a throw plays out, it lacks the sales that are still to come.
+pub var market = @reopened?.market else @day.open(@seed)
+
+// The market as the latest throw will leave it, until that has played out.
+var outcome: Market? = none
+
+// What the next throw is made on.
+live settled = @outcome else @market
 
 // Which of the bolts at hand the seller is holding, and where she means to throw it.
 pub var slot = 0
@@ -40,11 +51,16 @@ pub var selling: Sale? = none
 
 pub live prints = print.generate(@seed)
 pub live has_begun = not @history.is_empty()
-pub live has_closed = @market.is_over() and not bowl.running
+pub live is_playing_out = play_out.running
+pub live has_closed = @market.is_over() and not @is_playing_out
 pub live is_under_way = @has_begun and not @has_closed
-pub live can_bowl = not @market.is_over() and not bowl.running
+pub live is_between_throws = not @market.is_over() and not @is_playing_out
 
-pub live planned: Strip? = if @can_bowl and @is_aiming {
+// A bolt that a sale is about to bring can't be thrown until it's shown.
+live has_throw_left = not @market.is_over() and not @settled.is_over()
+pub live can_bowl = @has_throw_left and not recover.running
+
+pub live planned: Strip? = if @is_between_throws and @is_aiming {
   @market.strip_for(@slot, @aim)
 } else {
   none
@@ -68,7 +84,7 @@ pub live forecast = if @planned is some(planned) {
 pub fn would_buy(customer: Customer) -> Bool { @plan is some(plan) and plan.sells_to(customer) }
 
 // Once a throw has played out, the page has made every sale that's due.
-tested claim bowl.running
+tested claim @is_playing_out
   or @market.at_stall().all(customer => @areas[customer.print] < customer.wants)
 
 pub fn name_of(customer: Customer) -> Text { names[(@seed + customer.id) % names.size] }
@@ -89,7 +105,7 @@ pub fn turn_to(angle: F64) { take_aim(Aim(@aim.stand, angle)) }
 pub fn aim_at(target: Vector) { take_aim(hint.attract(@aim.toward(target))) }
 
 pub fn toggle_offer(lot: Lot) {
-  if not @can_bowl { return }
+  if not @is_between_throws { return }
   @market.toggle_offer(lot)
 
   // Her advice was for the offers as they stood.
@@ -99,27 +115,50 @@ pub fn toggle_offer(lot: Lot) {
   if @is_under_way { kept.save(@day, @seed, @history, @market.offers) }
 }
 
-pub action bowl() {
-  skip if running
-
-  if @market.is_over() { return }
+pub fn bowl() {
+  if not @can_bowl { return }
+  finish_throw()
 
   // A throw and its result are saved before it's shown, since the player may not stay to watch.
-  outcome = @market.after(@slot, @aim)
+  after = @market.after(@slot, @aim)
   @history.push(Turn { market: @market, slot: @slot, aim: @aim })
-  if outcome.is_over() {
-    records.enter(@day, outcome)
+  if after.is_over() {
+    records.enter(@day, after)
     kept.forget()
   } else {
-    kept.save(@day, @seed, @history, outcome.offers)
+    kept.save(@day, @seed, @history, after.offers)
   }
 
   hint.forget()
   @market.bowl(@slot, @aim)
+  @outcome = after
   @slot = 0
   @is_aiming = false
+  recover()
+  play_out()
+}
+
+// This is apart from play_out, since a throw into a nearby basket is over sooner.
+action recover() {
+  restart if running
+
+  await sleep(recovery_time)
+}
+
+action play_out() {
+  restart if running
+
   await motion.roll_out(@market.pile.layers.last() else panic("a strip has just been laid"))
   await make_sales()
+  @outcome = none
+}
+
+// Skips to the end of any throw that's playing out, with all of its sales made.
+fn finish_throw() {
+  play_out.stop()
+  motion.halt()
+  @selling = none
+  if @outcome.take() is some(outcome) { @market = outcome }
 }
 
 fn make_sales() {
@@ -157,10 +196,9 @@ pub fn start_over() {
 
 // Drops any throw or sale that's under way.
 fn resume(turn: Turn) {
-  bowl.stop()
-  motion.halt()
+  finish_throw()
+  recover.stop()
   hint.forget()
-  @selling = none
   @market = turn.market
   @slot = turn.slot
   take_aim(turn.aim)

@@ -1,11 +1,174 @@
-import test_tabs { css }
-import ./playing { go_to, open_stall }
+import test_tabs { BrowserTab, becomes_true, css, wait }
+import ./playing { go_to, let_go, on_offer, open_pile, open_stall, pile_shown, settle, strips }
 
-test "the page follows a chain of three sales to its end" with test_tabs {
+with test_tabs
+
+test "the page follows a chain of three sales to its end" {
   tab = open_stall()
   go_to(tab, "Wednesday")
   playing.bowl(tab, 1, 450, -42)
 
   // Three strips of 7 m fetch 42,000 F, and the second and third earn 5,000 and 10,000 F more.
   expect tab.texts(css(".takings b")) == ["57,000 F"] and tab.count(css(".strip")) == 2
+}
+
+fn open_day(day: Str) -> BrowserTab {
+  tab = open_stall()
+  go_to(tab, day)
+  tab
+}
+
+fn takings(tab: BrowserTab) -> Text { tab.texts(css(".takings b")).join("") }
+fn strip_count(tab: BrowserTab) -> Int { tab.count(css(".strip")) }
+
+// The print and length of each strip, top first.
+fn listed(tab: BrowserTab) -> List<Text> {
+  open_pile(tab)
+  pile_shown(tab).map(row => "{row.cut_text(" long").0}")
+}
+
+fn top_strip_length(tab: BrowserTab) -> Int {
+  strips(tab, "width").last()?.to_int() else panic("there's a strip on the floor")
+}
+
+test "throws that don't wait each start at once, and are kept and taken back one by one" {
+  tab = open_day("Friday")
+  throws: List<(Int, List<Text>)> = [
+    (60, ["0"]),
+    (740, ["1400", "0"]),
+    (400, ["1400", "1800", "0"]),
+  ]
+  for (stand, widths) in throws {
+    let_go(tab, 1, stand, 0)
+    expect strips(tab, "width") == widths
+    wait(600ms)
+    expect 200 < top_strip_length(tab) < 300
+  }
+
+  settle(tab)
+  expect listed(tab) == ["Lagoon Fans 15 m", "Indigo Suns 18 m", "Saffron Fish 14 m"]
+  expect tab.texts(css(".bolt")) == ["16 m", "17 m", "14 m"] and takings(tab) == "0 F"
+  tab.click("Take back the throw")
+  expect listed(tab) == ["Indigo Suns 18 m", "Saffron Fish 14 m"]
+  expect tab.name_of(css(".slot:nth-child(2) .bolt")) == "Lagoon Fans, 15 m"
+  tab.reload()
+  expect listed(tab) == ["Indigo Suns 18 m", "Saffron Fish 14 m"]
+  for left in [1, 0] {
+    tab.click("Take back the throw")
+    expect strip_count(tab) == left
+  }
+}
+
+test "a throw's sale is made once, whether the next comes as it rolls or as it's being sold" {
+  tab = open_stall()
+  let_go(tab, 0, 400, 0)
+  wait(each(600ms, 1500ms, 2200ms))
+  expect takings(tab) == "0 F"
+  let_go(tab, 0, 715, 0)
+  expect takings(tab) == "12,000 F" and strips(tab, "width") == ["600", "600", "0"]
+  expect tab.count(css(".buying, .price-tag, .outline")) == 0
+  settle(tab)
+  expect takings(tab) == "12,000 F" and strips(tab, "width") == ["600", "600", "180"]
+  tab.click("Take back the throw")
+  expect takings(tab) == "12,000 F" and strips(tab, "width") == ["600", "600"]
+}
+
+type Means = button | floor | up_key
+
+fn press_to_bowl(tab: BrowserTab, means: Means) {
+  match means {
+    :button => tab.click("Bowl")
+    :floor => tab.tap(css("#stage"))
+    :up_key => tab.press_in(css("#stage"), "up")
+  }
+}
+
+test "a second press bowls just if it comes after 0.4 seconds, and isn't saved up" {
+  set_time_limit(120s)
+  means = each(Means.all)
+  (gap, thrown) = each((200ms, 1), (390ms, 1), (410ms, 2))
+  tab = open_stall(is_touch_screen: means == :floor)
+  go_to(tab, "Friday")
+  playing.take_aim(tab, 1, 60, 0)
+  press_to_bowl(tab, means)
+  wait(gap)
+  expect tab.is_disabled("Bowl") == (thrown == 1)
+  press_to_bowl(tab, means)
+  settle(tab)
+  expect tab.count(css("[aria-label='Next up'] li")) == 8 - thrown and strip_count(tab) == thrown
+}
+
+test "the 0.4 seconds outlast a throw that's over sooner, and a refused press adds none" {
+  tab = open_day("Thursday")
+  let_go(tab, 0, 390, 0)
+  wait(380ms)
+  expect tab.has_text(css(".commentary"), "A basket stopped")
+  tab.click("Bowl")
+  expect strip_count(tab) == 1
+  wait(30ms)
+  tab.click("Bowl")
+  expect strip_count(tab) == 2
+}
+
+test "a key that's held for three seconds throws one bolt" {
+  tab = open_day("Friday")
+  playing.take_aim(tab, 1, 60, 0)
+  tab.set_frame_rate(10)
+  tab.focus("Bowl")
+  key = each("up", "enter", "space")
+  tab.key_down(key)
+  for _ in 0..10 {
+    wait(300ms)
+    tab.key_repeat(key)
+  }
+
+  tab.key_up(key)
+  settle(tab)
+  expect strips(tab, "width") == ["1400"]
+}
+
+test "nothing bowls after the last bolt, and the day closes once that has stopped" {
+  tab = open_stall()
+  for _ in 0..6 {
+    let_go(tab, 0, 715, 0)
+    wait(410ms)
+  }
+
+  let_go(tab, 0, 50, -45)
+  wait(600ms)
+  expect tab.is_disabled("Bowl") and tab.count(css(".closing")) == 0
+  tab.press_in("Bowl", "up")
+  settle(tab)
+  expect strip_count(tab) == 2 + 7 and tab.is_visible("You served 0 of 4 customers")
+}
+
+test "a spare bolt can't be thrown while the winning throw plays out" {
+  tab = open_stall()
+  for (slot, stand, angle) in [
+    (1, 350, -60), (1, 450, 30), (2, 50, 18), (0, 350, 30), (0, 350, 12),
+  ] {
+    let_go(tab, slot, stand, angle)
+    wait(600ms)
+  }
+
+  playing.take_aim(tab, 1, 400, 0)
+  expect tab.is_disabled("Bowl") and tab.count(css(".guide, .closing")) == 0
+  tab.press_in("Bowl", "up")
+  settle(tab)
+  expect takings(tab) == "65,000 F" and tab.texts(css(".bolt")) == ["6 m", "5 m"]
+}
+
+test "offers and Nana Benz wait until the last of several throws has played out" {
+  tab = open_day("Friday")
+  for stand in [60, 740] {
+    let_go(tab, 1, stand, 0)
+    wait(600ms)
+    for key in ["3", "o", "h"] { tab.press(key) }
+    expect tab.is_disabled("Ask Nana Benz") and tab.is_disabled(css(".slot:first-child .offer"))
+  }
+
+  settle(tab)
+  expect on_offer(tab) == [] and tab.count(css(".suggestion")) == 0
+  tab.press("o")
+  expect on_offer(tab).size == 1 and tab.is_enabled("Ask Nana Benz")
 }

@@ -9,7 +9,7 @@ pub var suggestion: Throw? = none
 pub action ask() {
   skip if running
 
-  if not game.can_bowl { return }
+  if not game.is_between_throws { return }
   market = copy game.market
 
   // If no worker can start, the page pauses to do the search itself.

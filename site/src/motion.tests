@@ -26,7 +26,7 @@ test "a roll is left at a basket, but not where the cloth ran out" {
   expect tab.count(css(".strip .roll")) == 1
 }
 
-test "a second press while the bolt rolls throws nothing" {
+test "the second press of a double click throws nothing" {
   tab = open_stall()
   take_aim(tab, 0, 715, 0)
   tab.double_click("Bowl")

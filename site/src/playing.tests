@@ -22,9 +22,14 @@ pub fn take_aim(tab: BrowserTab, slot: Int, stand: Int, angle: Int) {
   tab.type("Aim", "{angle}")
 }
 
-pub fn bowl(tab: BrowserTab, slot: Int, stand: Int, angle: Int) {
+// Makes a throw, and leaves it rolling.
+pub fn let_go(tab: BrowserTab, slot: Int, stand: Int, angle: Int) {
   take_aim(tab, slot, stand, angle)
   tab.click("Bowl")
+}
+
+pub fn bowl(tab: BrowserTab, slot: Int, stand: Int, angle: Int) {
+  let_go(tab, slot, stand, angle)
   settle(tab)
 }
 

@@ -33,7 +33,7 @@ pub view Stage() {
     <Baskets baskets={game.market.baskets}/>
     <Seller
       aim={game.aim}
-      bolt={if game.can_bowl { game.market.at_hand()[game.slot] } else { none }}
+      bolt={if game.is_between_throws { game.market.at_hand()[game.slot] } else { none }}
     />
     <Labels/>
     if game.selling is some(sale) { <PriceTag key={sale.customer.id} sale={sale}/> }

@@ -10,7 +10,7 @@ pub view Commentary() {
 }
 
 fn latest_news() -> Text {
-  if game.bowl.running { return "" }
+  if game.is_playing_out { return "" }
   if hint.ask.running { return "Nana Benz is looking over your floor…" }
   if hint.suggestion is some(throw) { return describe_advice(game.market.at_hand()[throw.slot]) }
   if not game.has_begun { return game.day.lesson }

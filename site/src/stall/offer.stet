@@ -10,7 +10,7 @@ pub view OfferButton(lot: Lot, name: Str) {
     class="offer plain"
     aria-label="Offer the {name}"
     aria-pressed={is_on_offer}
-    aria-disabled={not game.can_bowl}
+    aria-disabled={not game.is_between_throws}
     on.click={game.toggle_offer(lot)}
   >
     <Icon name={icons.tag}/>
