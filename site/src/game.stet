@@ -10,7 +10,7 @@ import ./rules/days { Day }
 import ./rules/diary { Turn }
 import ./rules/market { Customer, Lot, Market, Sale }
 import ./rules/plan { Plan }
-import ./rules/strip { Strip }
+import ./rules/strip { Bolt, Strip }
 import ./rules/vector { Vector }
 
 const names: List<Text> = [
@@ -43,8 +43,10 @@ live settled = @outcome else @market
 pub var slot = 0
 pub var aim = @history.last()?.aim else straight_ahead
 
-// After a throw, no guide is drawn over the fresh cloth until the player aims again.
-var is_aiming = @history.is_empty()
+// After a throw, no guide is drawn over the fresh cloth until the player aims again. A mouse that's
+// only passing over the floor doesn't count until the throw has played out.
+type Aiming = not_yet | in_passing | in_earnest
+var aiming: Aiming = if @history.is_empty() { :in_earnest } else { :not_yet }
 
 // The sale that's being shown. It isn't in `market` until its strip has left the floor.
 pub var selling: Sale? = none
@@ -60,13 +62,18 @@ pub live is_between_throws = not @market.is_over() and not @is_playing_out
 live has_throw_left = not @market.is_over() and not @settled.is_over()
 pub live can_bowl = @has_throw_left and not recover.running
 
-pub live planned: Strip? = if @is_between_throws and @is_aiming {
-  @market.strip_for(@slot, @aim)
+live is_aiming = @aiming == :in_earnest or (@aiming == :in_passing and not @is_playing_out)
+
+pub live planned: Strip? = if @has_throw_left and @is_aiming {
+  @settled.strip_for(@slot, @aim)
 } else {
   none
 }
 
-pub live plan: Plan? = if @planned is none { none } else { Plan(@market, @slot, @aim) }
+// Her hands are empty while she watches a throw.
+pub live held: Bolt? = if @is_between_throws { @market.at_hand()[@slot] } else { @planned?.bolt }
+
+pub live plan: Plan? = if @planned is none { none } else { Plan(@settled, @slot, @aim) }
 
 // The area of each print that's in view, and what it would be once the planned strip had landed.
 pub live areas = match motion.moving {
@@ -75,9 +82,14 @@ pub live areas = match motion.moving {
 }
 
 pub live forecast = if @planned is some(planned) {
-  @market.pile.areas_with(planned)
+  @settled.pile.areas_with(planned)
 } else {
   @areas
+}
+
+// The planned throw is nothing to somebody whom the one that's playing out is about to serve.
+pub fn has_forecast(customer: Customer) -> Bool {
+  @planned is not none and @settled.line.has(customer)
 }
 
 // Her forecast doesn't settle this, since an earlier sale may take her print or uncover it.
@@ -92,17 +104,22 @@ pub fn name_of(customer: Customer) -> Text { names[(@seed + customer.id) % names
 pub fn pick_up(wanted: Int) {
   if wanted >= @market.at_hand().size { return }
   @slot = wanted
-  @is_aiming = true
+  @aiming = :in_earnest
 }
 
 pub fn take_aim(wanted: Aim) {
   @aim = wanted
-  @is_aiming = true
+  @aiming = :in_earnest
 }
 
 pub fn walk_to(stand: F64) { take_aim(Aim(stand, @aim.angle)) }
 pub fn turn_to(angle: F64) { take_aim(Aim(@aim.stand, angle)) }
 pub fn aim_at(target: Vector) { take_aim(hint.attract(@aim.toward(target))) }
+
+pub fn hover_at(target: Vector) {
+  @aim = hint.attract(@aim.toward(target))
+  if @aiming == :not_yet { @aiming = :in_passing }
+}
 
 pub fn toggle_offer(lot: Lot) {
   if not @is_between_throws { return }
@@ -133,7 +150,7 @@ pub fn bowl() {
   @market.bowl(@slot, @aim)
   @outcome = after
   @slot = 0
-  @is_aiming = false
+  @aiming = :not_yet
   recover()
   play_out()
 }

@@ -34,7 +34,7 @@ pub fn follow(event: PointerEvent) {
   if @grip?.gesture == :walking {
     game.walk_to(place.x)
   } else if is_ahead(place) {
-    game.aim_at(place)
+    if @grip is none { game.hover_at(place) } else { game.aim_at(place) }
   }
 }
 

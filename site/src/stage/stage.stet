@@ -31,10 +31,7 @@ pub view Stage() {
     <WithinWalls/>
     <Walls/>
     <Baskets baskets={game.market.baskets}/>
-    <Seller
-      aim={game.aim}
-      bolt={if game.is_between_throws { game.market.at_hand()[game.slot] } else { none }}
-    />
+    <Seller aim={game.aim} bolt={game.held}/>
     <Labels/>
     if game.selling is some(sale) { <PriceTag key={sale.customer.id} sale={sale}/> }
   </svg>

@@ -28,10 +28,11 @@ pub view Customers() {
 
 view Card(customer: Customer) {
   seen = game.areas[customer.print]
-  expected = game.forecast[customer.print]
+  has_forecast = game.has_forecast(customer)
+  expected = if has_forecast { game.forecast[customer.print] } else { seen }
   is_buying = game.selling?.customer == customer
   would_buy = game.would_buy(customer)
-  is_won_over = if game.plan is none { seen >= customer.wants } else { would_buy }
+  is_won_over = if has_forecast { would_buy } else { seen >= customer.wants }
 
   <article class="customer" class.buying={is_buying}>
     <div class="portrait">
