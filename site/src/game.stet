@@ -99,6 +99,9 @@ pub fn would_buy(customer: Customer) -> Bool { @plan is some(plan) and plan.sell
 tested claim @is_playing_out
   or @market.at_stall().all(customer => @areas[customer.print] < customer.wants)
 
+// The bolt that she picks is the one that's thrown, though sales come in between.
+tested claim @market.at_hand() == @settled.bolts[..@market.at_hand().size]
+
 pub fn name_of(customer: Customer) -> Text { names[(@seed + customer.id) % names.size] }
 
 pub fn pick_up(wanted: Int) {

@@ -1,5 +1,8 @@
 import test_tabs { BrowserTab, becomes_true, css, wait }
-import ./playing { go_to, let_go, on_offer, open_pile, open_stall, pile_shown, settle, strips }
+import ./playing {
+  day_shown, plan_shown, toggle_bolt, go_to, let_go, on_offer, open_pile, open_stall, pile_shown,
+  settle, strips,
+}
 
 with test_tabs
 
@@ -32,6 +35,7 @@ fn top_strip_length(tab: BrowserTab) -> Int {
 }
 
 test "throws that don't wait each start at once, and are kept and taken back one by one" {
+  set_time_limit(120s)
   tab = open_day("Friday")
   throws: List<(Int, List<Text>)> = [
     (60, ["0"]),
@@ -60,6 +64,7 @@ test "throws that don't wait each start at once, and are kept and taken back one
 }
 
 test "a throw's sale is made once, whether the next comes as it rolls or as it's being sold" {
+  set_time_limit(120s)
   tab = open_stall()
   let_go(tab, 0, 400, 0)
   wait(each(600ms, 1500ms, 2200ms))
@@ -111,6 +116,7 @@ test "the 0.4 seconds outlast a throw that's over sooner, and a refused press ad
 }
 
 test "a key that's held for three seconds throws one bolt" {
+  set_time_limit(120s)
   tab = open_day("Friday")
   playing.take_aim(tab, 1, 60, 0)
   tab.set_frame_rate(10)
@@ -128,6 +134,7 @@ test "a key that's held for three seconds throws one bolt" {
 }
 
 test "nothing bowls after the last bolt, and the day closes once that has stopped" {
+  set_time_limit(120s)
   tab = open_stall()
   for _ in 0..6 {
     let_go(tab, 0, 715, 0)
@@ -143,6 +150,7 @@ test "nothing bowls after the last bolt, and the day closes once that has stoppe
 }
 
 test "a spare bolt can't be thrown while the winning throw plays out" {
+  set_time_limit(120s)
   tab = open_stall()
   for (slot, stand, angle) in [
     (1, 350, -60), (1, 450, 30), (2, 50, 18), (0, 350, 30), (0, 350, 12),
@@ -159,6 +167,7 @@ test "a spare bolt can't be thrown while the winning throw plays out" {
 }
 
 test "offers and Nana Benz wait until the last of several throws has played out" {
+  set_time_limit(120s)
   tab = open_day("Friday")
   for stand in [60, 740] {
     let_go(tab, 1, stand, 0)
@@ -171,4 +180,89 @@ test "offers and Nana Benz wait until the last of several throws has played out"
   expect on_offer(tab) == [] and tab.count(css(".suggestion")) == 0
   tab.press("o")
   expect on_offer(tab).size == 1 and tab.is_enabled("Ask Nana Benz")
+}
+
+// All that a throw changes as it plays out.
+fn action_shown(tab: BrowserTab) -> List<Text> {
+  strips(tab, "width") + tab.texts(css(".takings, .seen, .buying, .price-tag, .commentary"))
+}
+
+test "aiming all through a chain of sales neither hurries it nor stops it" {
+  set_time_limit(120s)
+  (waiting, eager) = (open_day("Wednesday"), open_day("Wednesday"))
+  for tab in [waiting, eager] {
+    tab.set_frame_rate(4)
+    let_go(tab, 1, 450, -42)
+  }
+
+  for key in ["3", "left", "d"].flat_map(key => List.filled(12, key)) {
+    wait(250ms)
+    eager.press(key)
+    expect eager.count(css(".guide")) == 1 and waiting.count(css(".guide")) == 0
+    expect action_shown(eager) == action_shown(waiting)
+  }
+
+  expect takings(eager) == "57,000 F" and eager.count(css(".bolt[aria-pressed=true]")) == 1
+  expect eager.attribute(css(".slot:nth-child(3) .bolt"), "aria-pressed") == "true"
+}
+
+fn plan_and_ticks(tab: BrowserTab) -> List<Text> {
+  plan_shown(tab) + tab.texts(css(".tick, .sale-number"))
+}
+
+test "a day that's hurried has the plans, the end and the take-backs of one that's waited for" {
+  set_time_limit(5m)
+  tab = open_day(each("Wednesday", "Night market"))
+  aims = [(1, 450, -42), (2, 50, 60), (2, 250, 42), (0, 750, -48), (1, 550, 30)]
+  var played = List<(Int, Int, Int, List<Text>, List<Text>)>()
+  toggle_bolt(tab, 2)
+  while tab.count(css(".closing")) == 0 {
+    (wanted, stand, angle) = aims[played.size % aims.size]
+    place = min(wanted, tab.count(css(".bolt")) - 1)
+    playing.take_aim(tab, place, stand, angle)
+    played.push((place, stand, angle, plan_and_ticks(tab), day_shown(tab)))
+    tab.click("Bowl")
+    settle(tab)
+  }
+
+  ending = day_shown(tab)
+  expect takings(tab) != "0 F"
+  tab.press("escape")
+  tab.click("Start the day over")
+  toggle_bolt(tab, 2)
+
+  // These catch a throw as it rolls, as a sale is announced, and as its strip is rolled up.
+  pauses = each([410ms, 410ms, 410ms], [2600ms, 1800ms, 3400ms])
+  for i, (place, stand, angle, planned_then, _) in played {
+    expect becomes_true(10s, () => tab.count(css(".bolt")) > place)
+    playing.take_aim(tab, place, stand, angle)
+    expect plan_and_ticks(tab) == planned_then
+    tab.click("Bowl")
+    wait(pauses[i % pauses.size])
+  }
+
+  settle(tab)
+  expect day_shown(tab) == ending
+  tab.press("escape")
+  for (_, _, _, _, shown_then) in reverse played {
+    tab.click("Take back the throw")
+    expect day_shown(tab) == shown_then
+  }
+}
+
+test "at night, she can bowl again after her last bolt once its sale has brought more" {
+  set_time_limit(120s)
+  tab = open_stall()
+  wasted = List.filled(4, `{"slot":0,"stand":50,"angle":-80}`).join(",")
+  tab.store(:local, "wax-prints.day", `{"day":"night","seed":0,"throws":[` + wasted + "]}")
+  tab.reload()
+  expect tab.count(css(".bolt")) == 1
+  let_go(tab, 0, 150, 50)
+  wait(600ms)
+  tab.press("left")
+  expect tab.is_disabled("Bowl") and tab.count(css(".guide, .bolt")) == 0
+  expect becomes_true(10s, () => tab.count(css(".bolt")) == 2)
+  expect tab.is_enabled("Bowl")
+    and tab.count(css(".guide")) == 1
+    and tab.count(css(".closing")) == 0
 }

@@ -283,6 +283,9 @@ pub fn Market.sell(edit self) -> Sale? {
     @bolts.size == before.bolts.size + min(2, before.storeroom.size)
   }
 
+  // The seller may be aiming her next throw meanwhile, so no bolt changes its place.
+  claim @bolts.size >= before.bolts.size and @bolts[..before.bolts.size] == before.bolts[..]
+
   claim identical(@baskets, before.baskets)
 
   areas = @pile.print_areas()
