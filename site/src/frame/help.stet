@@ -24,7 +24,8 @@ view Rules() {
     <li>
       <b>"Bowl. "</b>
       "Pick a bolt, press the floor to aim, and let go. Drag the seller to move her. "
-      "A bolt rolls until it runs out or meets a basket."
+      "A bolt rolls until it runs out or meets a basket. You needn't wait for it: aim and bowl "
+      "again as soon as you're ready, and the earlier throw finishes at once, with all its sales."
     </li>
     <li>
       <b>"Mind what shows. "</b>

@@ -10,3 +10,9 @@ test "the help explains the plan, the pile and offers, with both prices" with te
     expect tab.has_text(css(".help"), words)
   }
 }
+
+test "the help says that she can bowl again without waiting" with test_tabs {
+  tab = open_stall()
+  tab.click("How to play")
+  expect tab.has_text(css(".help"), "You needn't wait")
+}
