@@ -8,7 +8,8 @@ afresh and lasts until your bolts run out. Every print is generated from a seed.
 Pick a bolt, press the floor to aim, and let go to bowl. Drag the seller to move her. While you aim,
 each customer's bar shows what the throw would change, and the plan shows what it would sell. Offer a
 bolt, or a strip from the pile's list, to have a say in which strip goes. The sliders and the
-keyboard work too: press `?` for the keys. You can take back any throw, or ask Nana Benz for a hint.
+keyboard work too: press `?` for the keys. You needn't wait for one throw to end before the next. You
+can take back any throw, or ask Nana Benz for a hint.
 
 It's written in Stet, whose pages are experimental, and it has been tried only in Chromium.
 
@@ -102,7 +103,8 @@ The rules are in site/src/rules, which has no vars or views. These are proved, o
 - **The plan has just the sales that a whole turn makes:** the same buyers, strips, order and money.
   Its total is the rise in takings, and is the sum of those sales and any spare bolts.
 - **The stock and the money add up.** A sale's price and bonus, the takings and the stars are as
-  listed below. A sale brings two bolts from the storeroom while it has them, and loses none.
+  listed below. A sale brings two bolts from the storeroom while it has them, and loses none. No
+  bolt at hand changes its place in a sale.
 - **A kept day that's accepted is just what its throws give.** It has every throw that was written,
   each of a bolt at hand, played in order from the day's opening with the offers that were written,
   and it hasn't ended. So each throw has used its bolt, there's one sale for each customer who has
@@ -123,6 +125,12 @@ The proofs stop at the geometry and at the page. These are only tested:
 - **That the page shows the plan, and then does it.** It makes a turn's sales one at a time, and
   they're compared with the plan through two whole days of offers. Outlines are read back at every
   spot. Random days are also compared with a plain model of selling, rules/trade.tests.
+- **That bowling without waiting changes only what's shown.** Two whole days are played with and
+  without waiting, and their plans, ends and take-backs are compared. A chain of sales is watched in
+  two tabs, one of them aiming, and goes at the same pace in both.
+- **That one press throws one bolt at most,** by the button, a tap or a key, just either side of 0.4
+  seconds, and with a key held down.
+- **What brings the guide back during a throw,** and that a passing mouse doesn't.
 - **That a ✓ means a sale.** It's tried at just enough, at one spot less, with two customers who
   want one print, with each bolt at hand, in line, and where her figure falls or stays.
 - **When offers can change, and which come back** with a throw that's taken back, or a fresh day.
@@ -131,7 +139,8 @@ The proofs stop at the geometry and at the page. These are only tested:
   be played and refusing impossible deals, when it's saved or forgotten, two tabs, and full storage.
 - **That a phone shows all that a throw needs,** in six sideways windows from 568 by 320 up, and
   upright at 390 by 800.
-- **That the page makes every sale that's due,** by a `tested claim` after each event in its tests.
+- **That the page makes every sale that's due,** and that the bolts shown at hand are those that the
+  next throw is made from. Each is a `tested claim`, checked after each event in the page's tests.
 - **The rest:** a bolt's thinning and speeding up, the areas shown while cloth is moving, that three
   stars can be won on each set day, when a day ends, the prints, the hints, the pile's list,
   the controls and the saved results.
