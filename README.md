@@ -163,6 +163,7 @@ checked at run time.
 - So a guide that's drawn during a throw, and its plan and forecasts, are for the floor as that throw
   will leave it. A customer whom it's about to serve gets no forecast or ✓. If it ends the day,
   there's no guide, and nothing bowls.
+- Taking back a throw, or starting a day, ends the 0.4 seconds in which nothing bowls.
 - `O` offers the bolt that's held, or withdraws it. A bolt's Offer button doesn't pick it up.
 - Changing an offer puts away Nana Benz's advice, since it was for the offers as they stood.
 - Holding a key down makes or takes back only one throw, or one offer.
