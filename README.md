@@ -80,7 +80,8 @@ It's written in Stet, whose pages are experimental, and it has been tried only i
 
 ## The rules, and what's proved
 
-The rules are in site/src/rules, which has no vars or views. These are proved, of calls that return:
+The rules are in site/src/rules. A turn is one throw and all the sales that follow it. These are
+proved, so long as the code finishes without a panic:
 
 - **Cloth lies in the order it was thrown.** A throw uses up one bolt and puts its strip on top.
   Where a strip crosses itself, the part with the most folds shows, face up if that number is even.
@@ -90,8 +91,8 @@ The rules are in site/src/rules, which has no vars or views. These are proved, o
   and a spot counts for a print exactly when the top cloth there has that print and is face up.
 - **The forecast comes true.** Its area for each print is the one in view when the bolt stops,
   before any sale.
-- **The first at the stall who sees enough buys,** and only she leaves. Asked for a sale, the market
-  makes one exactly when there's such a customer.
+- **The first at the stall who sees enough buys,** and only she leaves. When a turn ends, nobody
+  who sees enough is still waiting at the stall.
 - **A sale removes exactly one strip,** which has her print and which she can see, whatever is on
   offer. It's the offered one if she can see that, and otherwise the lowest. The others lie as they
   did, and face-up cloth beneath it counts again wherever no other strip covers it.
@@ -100,18 +101,20 @@ The rules are in site/src/rules, which has no vars or views. These are proved, o
 - **An offer stays with its cloth.** It's always a strip on the floor or a bolt at hand, one at most
   for each print. A throw passes a bolt's offer to its strip, and a sale ends only the sold strip's.
   Making or withdrawing one changes nothing in the market but that print's offer.
-- **The plan has just the sales that a whole turn makes:** the same buyers, strips, order and money.
-  Its total is the rise in takings, and is the sum of those sales and any spare bolts.
+- **The plan has just the sales that its turn makes:** the same buyers, strips, order and money. Its
+  total is the rise in takings, which is those sales and the bonus for any spare bolts.
 - **The stock and the money add up.** A sale's price and bonus, the takings and the stars are as
-  listed below. A sale brings two bolts from the storeroom while it has them, and loses none. No
-  bolt at hand changes its place in a sale.
-- **A kept day that's accepted is just what its throws give.** It has every throw that was written,
-  each of a bolt at hand, played in order from the day's opening with the offers that were written,
-  and it hasn't ended. So each throw has used its bolt, there's one sale for each customer who has
-  left, and nothing was offered that wasn't on the floor or at hand.
+  listed below. A sale brings two more bolts while the storeroom has them, and only the night market
+  has a storeroom. No bolt is lost in a sale, or changes its place at hand.
+- **If a kept day reopens, it's just what its saved turns give,** played in order from the day's
+  opening, and it hasn't ended. Each throw has used a bolt that was at hand, there's one sale for
+  each customer who has left, and nothing was offered that wasn't on the floor or at hand.
 
-The proofs stop at the geometry and at the page. These are only tested:
+The proofs leave out how a turn is put together, the geometry and the page. These are only tested:
 
+- **That a turn follows your aim and your offers.** A throw and a sale are each proved, but not that
+  a turn is made of just those. Random days are compared with a plain model, rules/trade.tests. The
+  plan, a kept day and a throw that you don't wait for all rely on this.
 - **Where cloth goes:** which spots each part of a strip covers, how many folds it has, that the
   folded shape holds just as much cloth as unrolled, and where a roll touches a basket. Sides and
   baskets are compared with a plain model, rules/model.tests, through four folds.
@@ -124,7 +127,7 @@ The proofs stop at the geometry and at the page. These are only tested:
   the floor and beyond a wall.
 - **That the page shows the plan, and then does it.** It makes a turn's sales one at a time, and
   they're compared with the plan through two whole days of offers. Outlines are read back at every
-  spot. Random days are also compared with a plain model of selling, rules/trade.tests.
+  spot.
 - **That bowling without waiting changes only what's shown.** Two whole days are played with and
   without waiting, and their plans, ends and take-backs are compared. A chain of sales is watched in
   two tabs, one of them aiming, and goes at the same pace in both.
