@@ -62,3 +62,67 @@ A throw and a sale are each proved, but not that a whole turn is made of just th
 copy, `Market.play` dropped every offer and mirrored the angle, and all 78 claims were still proved.
 The tests caught it. The plan, a kept day and a hurried throw all rest on that function, so
 README.md now says that this part is only tested.
+
+## 2027-01-08, a second look, of cfae65f
+
+Three more small bugs, all in the controls or the layout. The program is the one that was reviewed
+above, so those findings stand, and aren't repeated. Throws are written the same way, each case
+starts with nothing saved, and the window is 1280 by 800 unless another is given.
+
+**What was tried,** on the released build in Chromium, with touch emulated:
+
+- Double clicks and taps on the dialogs' buttons and the list of days. A press that's held through
+  the help, a take-back, a hint or the right button, and one that's let go off the floor. A pinch.
+- Keys in the open list of days, with Caps Lock, on other layouts, and after the focused button has
+  been disabled.
+- Two whole nights of hints, with seeds 0 and 999,999 and up to 20 strips. No hint took a second.
+  A night of 30 throws reopened in 1.4 seconds on a processor slowed 6 times, and every throw could
+  be taken back.
+- Three sessions of random play at night, with offers, take-backs and the widest aims. All 128 plans
+  that were checked paid their total, 20 reloads showed the same night, and nothing panicked.
+- A hint whose worker is missing or never loads, leaving and coming Back during a throw, an aim just
+  left of 0 that's kept and reopened, forced colors, and 24 windows up to 3840 by 2000.
+
+### Bugs
+
+1. **A double click on a button that lies over the floor throws a bolt.**
+   - Input: on Monday, throw (1, 715, 0) six times. Press "Start the day over", and double-click
+     "Keep playing", with 0.12 seconds between the clicks.
+   - Right: the question closes, and the day is as she left it, with one bolt to throw. She pressed
+     only "Keep playing", and never aimed at the floor.
+   - Seen: the second click throws the last bolt toward where the button was, as (1, 715, -15.5).
+     The day closes with 0 of 4 served, and is no longer kept. The throw can be taken back, until
+     she reloads.
+   - "Start over" and a day in the list do it too, so the fresh day opens with a bolt thrown. So do
+     double taps on all three at 390 by 800, and the results' "Take back a throw" at 2560 by 1300.
+   - It can lose a day for good. Open two tabs, make three throws on Friday in one, and close it.
+     In the other, double-click Tuesday in the list. The stray throw replaces the kept Friday,
+     though choosing a day should leave that alone.
+2. **On an upright phone, a tap meant for Bowl can make an offer.**
+   - Input: at 390 by 800, on Wednesday, throw (2, 450, -42). While it plays out, aim (3, 50, 60),
+     and note the point 10 pixels below the top of Bowl and 10 right of its middle. Tap there 0.1
+     seconds after the last sale is paid.
+   - Right: the bolt is thrown, as it is if the same tap comes earlier. She may aim and bowl at any
+     time during a throw, so the controls should keep still.
+   - Seen: as the news of the three sales appears, the bolts and Bowl drop 18 pixels, or 37 at 320
+     by 568. Nothing is thrown, and the 8 m bolt goes on offer. Unlike bug 3 above, the header
+     doesn't move.
+3. **A short upright phone can't show Bowl and the plan's total together.**
+   - Input: open Monday on a touch screen of 375 by 553, about what a small phone's browser leaves.
+   - Right: README.md says that a phone shows the floor, the customers' figures, the bolts at hand,
+     Bowl and the plan's total together. It gives no least size, though it tests only 390 by 800
+     upright.
+   - Seen: Bowl starts 103 pixels below the window, and no scroll shows any of it with the total
+     that's under the takings. At 360 by 640 and 390 by 664, Bowl also starts out of view.
+
+### For the owner to decide
+
+- **A hint that arrives during a press changes the throw.** On Saturday, throw (1, 400, 0) and wait.
+  Press H, at once press the floor's far left corner, and let go 0.6 seconds later. The aim was
+  (1, 400, -33.5), but Nana Benz's (2, 225, 54) is thrown: another bolt, the other way. Her advice
+  also replaces an aim that's set by the sliders while she thinks. Should aiming call it off?
+- **A pinch on the floor throws a bolt.** At 390 by 800, spread two fingers on the floor to zoom in,
+  and lift them. The first finger bowls. Should a second finger call the press off?
+- **Taking back a throw, or opening the help, doesn't call off a press.** Hold the mouse down on the
+  floor, press Z, and let go: the throw that was taken back is made again. With `?` in place of Z,
+  a bolt is thrown behind the help.
