@@ -1,5 +1,5 @@
 import test_tabs { BrowserTab, css, wait }
-import ../playing { go_to, let_go, open_stall, take_aim }
+import ../playing { go_to, let_go, open_stall, settle, take_aim }
 
 with test_tabs
 
@@ -36,4 +36,72 @@ test "a double press on the day's last bolt leaves the results up, and the throw
   expect tab.is_visible("You served 0 of 9 customers")
   tab.click("Take back a throw")
   expect tab.count(css(".strip")) == 15 and tab.count(css(".bolt")) == 1
+}
+
+// A key, or a mouse or a finger at a point of the window, whatever is there.
+type Press = key(Text) | mouse(F64, F64) | finger(F64, F64)
+
+fn hold(tab: BrowserTab, press: Press, time: Duration) {
+  match press {
+    :key(key) => tab.key_down(key)
+    :mouse(x, y) => {
+      tab.point_at(css("html"), x, y)
+      tab.pointer_down()
+    }
+    :finger(x, y) => tab.finger_down(css("html"), x, y)
+  }
+
+  wait(time)
+  match press {
+    :key(key) => tab.key_up(key)
+    :mouse(_, _) => tab.pointer_up()
+    :finger(_, _) => tab.finger_up()
+  }
+}
+
+fn middle_of(tab: BrowserTab, target: Str) -> (F64, F64) {
+  box = tab.bounding_box(target)
+  (box.x + box.width / 2.0, box.y + box.height / 2.0)
+}
+
+fn has_results(tab: BrowserTab) -> Bool { tab.count(css(".closing")) == 1 }
+
+// Saturday with one bolt left, which a basket is about to stop within 0.35 seconds.
+fn open_on_last_bolt() -> BrowserTab {
+  tab = open_stall()
+  throws = List.filled(15, `{"slot":0,"stand":700,"angle":0}`).join(",")
+  tab.store(:local, "wax-prints.day", `{"day":"saturday","seed":1,"throws":[` + throws + "]}")
+  tab.reload()
+  tab
+}
+
+// Every way to choose something in the results that are up, or to close them.
+fn ways_out_of_results(tab: BrowserTab) -> List<Press> {
+  var presses: List<Press> = [:key("enter"), :key("space"), :key("escape")]
+  choices = ["Take back a throw", "Play again", "On to Night market"]
+  for (x, y) in choices.map(choice => middle_of(tab, choice)) + [(20.0, 400.0)] {
+    presses += [Press.mouse(x, y), Press.finger(x, y)]
+  }
+
+  presses
+}
+
+test "the results take no press that begins in the throw's first 0.4 seconds, and any that's later" {
+  set_time_limit(5m)
+  tab = open_on_last_bolt()
+  tab.click("Bowl")
+  wait(1s)
+  press = ways_out_of_results(tab)[each(0..11)]
+
+  // These come before the results open and last until afterward, or come once they're open.
+  for (start, length) in [(250ms, 200ms), (350ms, 0ms), (390ms, 100ms), (410ms, 0ms)] {
+    tab.click("Take back a throw")
+    wait(1s)
+    tab.press_in(stage, "up")
+    wait(start)
+    expect has_results(tab) == (start > 250ms)
+    hold(tab, press, length)
+    wait(1s)
+    expect has_results(tab) == (start < 400ms)
+  }
 }
