@@ -53,6 +53,9 @@ It's written in Stet, whose pages are experimental, and it has been tried only i
     key, or presses the floor. A mouse that only passes over the floor brings it back once the throw
     has played out. Aiming alone hurries and stops nothing.
   - Each throw is taken back by itself. Offers and Nana Benz wait until no throw is playing out.
+- **The second half of a quick double press never throws a bolt or clears a day.**
+  - A key, click or tap that begins in a throw's first 0.4 seconds chooses nothing in the results,
+    and doesn't close them.
 - **The plan is exactly what the throw then does.** Whenever the guide is drawn, it lists each sale
   in order, outlines and numbers its strip, and gives the rise in takings, spare bolts included.
   Just those who would buy get a ✓, at the stall or in line. The figures are from before any sale.

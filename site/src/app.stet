@@ -4,6 +4,7 @@ import ./frame/bunting { Bunting }
 import ./frame/closing { Closing }
 import ./frame/help { Help }
 import ./frame/keys
+import ./frame/presses
 import ./frame/toolbar { Toolbar }
 import ./frame/week { DayPicker }
 import ./game
@@ -21,6 +22,7 @@ view Page() {
     class="page"
     class.light={game.day != :night}
     class.dark={game.day == :night}
+    on.mount={presses.listen()}
     on.keydown={keys.press(event)}
   >
     <Patterns prints={game.prints}/>

@@ -60,7 +60,8 @@ pub live is_between_throws = not @market.is_over() and not @is_playing_out
 
 // A bolt that a sale is about to bring can't be thrown until it's shown.
 live has_throw_left = not @market.is_over() and not @settled.is_over()
-pub live can_bowl = @has_throw_left and not recover.running
+pub live is_recovering = recover.running
+pub live can_bowl = @has_throw_left and not @is_recovering
 
 live is_aiming = @aiming == :in_earnest or (@aiming == :in_passing and not @is_playing_out)
 

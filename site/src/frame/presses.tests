@@ -15,6 +15,7 @@ test "a double press on the day's last bolt leaves the results up, and the throw
   set_time_limit(120s)
   tab = open_stall()
   go_to(tab, "Saturday")
+  tab.set_frame_rate(20)
   for _ in 0..15 {
     let_go(tab, 0, 700, 0)
     wait(410ms)
@@ -42,13 +43,16 @@ test "a double press on the day's last bolt leaves the results up, and the throw
 type Press = key(Text) | mouse(F64, F64) | finger(F64, F64)
 
 fn hold(tab: BrowserTab, press: Press, time: Duration) {
+  // A step has to name what's on top, and a dialog's backdrop counts as the dialog.
+  top = css(if tab.count(css("dialog")) > 0 { "dialog" } else { "html" })
+  corner = tab.bounding_box(top)
   match press {
     :key(key) => tab.key_down(key)
     :mouse(x, y) => {
-      tab.point_at(css("html"), x, y)
+      tab.point_at(top, x - corner.x, y - corner.y)
       tab.pointer_down()
     }
-    :finger(x, y) => tab.finger_down(css("html"), x, y)
+    :finger(x, y) => tab.finger_down(top, x - corner.x, y - corner.y)
   }
 
   wait(time)
@@ -72,6 +76,7 @@ fn open_on_last_bolt() -> BrowserTab {
   throws = List.filled(15, `{"slot":0,"stand":700,"angle":0}`).join(",")
   tab.store(:local, "wax-prints.day", `{"day":"saturday","seed":1,"throws":[` + throws + "]}")
   tab.reload()
+  tab.set_frame_rate(20)
   tab
 }
 
