@@ -1,5 +1,5 @@
-import test_tabs { BrowserTab, css, wait }
-import ../playing { go_to, let_go, open_stall, settle, take_aim }
+import test_tabs { BrowserTab, css, open_tab, wait }
+import ../playing { bowl, day_shown, go_to, let_go, open_stall, settle, take_aim }
 
 with test_tabs
 
@@ -109,4 +109,53 @@ test "the results take no press that begins in the throw's first 0.4 seconds, an
     wait(1s)
     expect has_results(tab) == (start < 400ms)
   }
+}
+
+fn press_twice(tab: BrowserTab, press: Press) {
+  hold(tab, press, 0ms)
+  wait(120ms)
+  hold(tab, press, 0ms)
+}
+
+test "a double click on Keep playing throws nothing, and a click there a second later does" {
+  set_time_limit(120s)
+  tab = open_stall()
+  for _ in 0..6 { bowl(tab, 0, 715, 0) }
+
+  before = day_shown(tab)
+  tab.click("Start the day over")
+  (x, y) = middle_of(tab, "Keep playing")
+  press_twice(tab, :mouse(x, y))
+  wait(1s)
+  expect tab.count(css("dialog")) == 0 and tab.texts(css(".bolt")) == ["5 m"]
+  expect day_shown(tab) == before and day_shown(open_tab("/")) == before
+  click_here(tab)
+  expect tab.count(css(".bolt")) == 0
+}
+
+test "a double click on a day in the list opens it untouched, and spares another tab's kept day" {
+  set_time_limit(120s)
+  (tab, other) = (open_stall(), open_stall())
+  go_to(other, "Friday")
+  for _ in 0..3 { bowl(other, 0, 350, 48) }
+
+  tab.click(css(".day-picker"))
+  (x, y) = middle_of(tab, css("[role=option] .title", text: "Tuesday"))
+  press_twice(tab, :mouse(x, y))
+  settle(tab)
+  expect tab.texts(css(".day-picker")) == ["Tuesday"] and tab.count(css(".strip")) == 0
+  expect tab.is_disabled("Take back the throw") and day_shown(open_tab("/")) == day_shown(other)
+}
+
+test "a double tap on Start over leaves nothing to take back" {
+  set_time_limit(120s)
+  tab = open_stall(is_touch_screen: true)
+  tab.resize(390, 800)
+  bowl(tab, 0, 715, 0)
+  tab.tap("Start the day over")
+  wait(1s)
+  (x, y) = middle_of(tab, "Start over")
+  press_twice(tab, :finger(x, y))
+  settle(tab)
+  expect tab.count(css("dialog")) == 0 and tab.is_disabled("Take back the throw")
 }
