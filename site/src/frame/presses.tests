@@ -42,17 +42,29 @@ test "a double press on the day's last bolt leaves the results up, and the throw
 // A key, or a mouse or a finger at a point of the window, whatever is there.
 type Press = key(Text) | mouse(F64, F64) | finger(F64, F64)
 
-fn hold(tab: BrowserTab, press: Press, time: Duration) {
-  // A step has to name what's on top, and a dialog's backdrop counts as the dialog.
+// A step has to name what's on top, and a dialog's backdrop counts as the dialog.
+fn on_top(tab: BrowserTab, x: F64, y: F64) -> (Text, F64, F64) {
   top = css(if tab.count(css("dialog")) > 0 { "dialog" } else { "html" })
   corner = tab.bounding_box(top)
+  (top, x - corner.x, y - corner.y)
+}
+
+fn move_mouse(tab: BrowserTab, x: F64, y: F64) {
+  (top, across, down) = on_top(tab, x, y)
+  tab.point_at(top, across, down)
+}
+
+fn hold(tab: BrowserTab, press: Press, time: Duration) {
   match press {
     :key(key) => tab.key_down(key)
     :mouse(x, y) => {
-      tab.point_at(top, x - corner.x, y - corner.y)
+      move_mouse(tab, x, y)
       tab.pointer_down()
     }
-    :finger(x, y) => tab.finger_down(top, x - corner.x, y - corner.y)
+    :finger(x, y) => {
+      (top, across, down) = on_top(tab, x, y)
+      tab.finger_down(top, across, down)
+    }
   }
 
   wait(time)
@@ -71,13 +83,11 @@ fn middle_of(tab: BrowserTab, target: Str) -> (F64, F64) {
 fn has_results(tab: BrowserTab) -> Bool { tab.count(css(".closing")) == 1 }
 
 // Saturday with one bolt left, which a basket is about to stop within 0.35 seconds.
-fn open_on_last_bolt() -> BrowserTab {
-  tab = open_stall()
+fn load_last_bolt(tab: BrowserTab) {
   throws = List.filled(15, `{"slot":0,"stand":700,"angle":0}`).join(",")
   tab.store(:local, "wax-prints.day", `{"day":"saturday","seed":1,"throws":[` + throws + "]}")
   tab.reload()
   tab.set_frame_rate(20)
-  tab
 }
 
 // Every way to choose something in the results that are up, or to close them.
@@ -93,7 +103,8 @@ fn ways_out_of_results(tab: BrowserTab) -> List<Press> {
 
 test "the results take no press that begins in the throw's first 0.4 seconds, and any that's later" {
   set_time_limit(5m)
-  tab = open_on_last_bolt()
+  tab = open_stall()
+  load_last_bolt(tab)
   tab.click("Bowl")
   wait(1s)
   press = ways_out_of_results(tab)[each(0..11)]
@@ -158,4 +169,106 @@ test "a double tap on Start over leaves nothing to take back" {
   press_twice(tab, :finger(x, y))
   settle(tab)
   expect tab.count(css("dialog")) == 0 and tab.is_disabled("Take back the throw")
+}
+
+type Cover = question | list | help | results
+
+// Leaves one bolt at hand, or none under the results. Bowl had the focus, and will get it back.
+fn put_up(tab: BrowserTab, cover: Cover) {
+  wait(1s)
+  tab.focus("Bowl")
+  match cover {
+    :question => tab.click("Start the day over")
+    :list => tab.click(css(".day-picker"))
+    :help => tab.press("?")
+    :results => tab.press("up")
+  }
+
+  wait(1s)
+}
+
+// Each way to close something by pressing it, or by pressing a control that it's keeping her from.
+const closers: List<(Cover, Text)> = [
+  (:question, "Keep playing"),
+  (:question, "Start over"),
+  (:list, css("[role=option] .title", text: "Saturday")),
+  (:list, css("[role=option] .title", text: "Friday")),
+  (:list, css(".controls button")),
+  (:help, "Back to the stall"),
+  (:help, css(".controls button")),
+  (:help, css(".slot .offer")),
+  (:help, css(".controls label:first-child input")),
+  (:help, css("[aria-label='Take back the throw']")),
+  (:results, "Take back a throw"),
+  (:results, "Play again"),
+  (:results, "On to Night market"),
+  (:results, css("[aria-label='Start the day over']")),
+]
+
+test "whatever a click or a tap closes, a second one changes nothing" {
+  set_time_limit(5m)
+  (cover, target) = each(closers)
+  tab = open_stall()
+  for is_finger in [false, true] {
+    load_last_bolt(tab)
+    put_up(tab, cover)
+    (x, y) = middle_of(tab, target)
+    press: Press = if is_finger { :finger(x, y) } else { :mouse(x, y) }
+    covered = tab.screen()
+    hold(tab, press, 80ms)
+
+    // A mouse that rests on the floor aims, whether or not it's pressed.
+    if not is_finger { move_mouse(tab, x, y + 1.0) }
+    wait(380ms)
+    uncovered = tab.screen()
+    expect uncovered != covered
+    hold(tab, if is_finger { :finger(x, y + 1.0) } else { :mouse(x, y + 1.0) }, 200ms)
+    wait(1s)
+    expect tab.screen() == uncovered
+  }
+}
+
+test "a press bowls at once if it's a key, or over 30 pixels or 0.4 seconds from the closing click" {
+  set_time_limit(120s)
+  tab = open_stall()
+  seconds: List<(Duration, Press, Bool)> = [
+    (390ms, :mouse(150.0, 300.0), false),
+    (410ms, :mouse(150.0, 300.0), true),
+    (0ms, :mouse(170.0, 321.0), false),
+    (0ms, :mouse(172.0, 322.0), true),
+    (0ms, :key("up"), true),
+    (0ms, :key("enter"), true),
+  ]
+  for (gap, second, is_thrown) in seconds {
+    put_up(tab, :help)
+    hold(tab, :mouse(150.0, 300.0), 100ms)
+    wait(gap)
+    hold(tab, second, 100ms)
+    expect tab.is_enabled("Take back the throw") == is_thrown
+    tab.press("z")
+  }
+}
+
+test "a key that's pressed twice doesn't go on to the control that gets the focus" {
+  set_time_limit(5m)
+  (cover, target) = each(
+    (Cover.help, "Back to the stall"),
+    (Cover.results, "Take back a throw"),
+    (Cover.results, "Play again"),
+    (Cover.results, "See the results"),
+  )
+  tab = open_stall()
+  for key in ["enter", "space"] {
+    load_last_bolt(tab)
+    put_up(tab, cover)
+    if target == "See the results" { tab.press("escape") }
+    tab.press_in(target, key)
+    wait(390ms)
+    once = tab.screen()
+    tab.press(key)
+    wait(20ms)
+    expect tab.screen() == once
+    tab.press(key)
+    expect tab.screen() != once
+  }
 }
