@@ -56,6 +56,9 @@ It's written in Stet, whose pages are experimental, and it has been tried only i
 - **The second half of a quick double press never throws a bolt or clears a day.**
   - A key, click or tap that begins in a throw's first 0.4 seconds chooses nothing in the results,
     and doesn't close them.
+  - When a click or tap closes a question, the results, the help or the list of days, a second one
+    does nothing if it begins within 0.4 seconds and 30 pixels. A key, or a press elsewhere, works
+    at once.
 - **The plan is exactly what the throw then does.** Whenever the guide is drawn, it lists each sale
   in order, outlines and numbers its strip, and gives the rise in takings, spare bolts included.
   Just those who would buy get a ✓, at the stall or in line. The figures are from before any sale.
@@ -170,6 +173,8 @@ checked at run time.
   will leave it. A customer whom it's about to serve gets no forecast or ✓. If it ends the day,
   there's no guide, and nothing bowls.
 - Taking back a throw, or starting a day, ends the 0.4 seconds in which nothing bowls.
+- Enter or Space, pressed twice within 0.4 seconds, is a double press too: if the first closes
+  something, the second does nothing. Nor does a second half that comes just after the results open.
 - `O` offers the bolt that's held, or withdraws it. A bolt's Offer button doesn't pick it up.
 - Changing an offer puts away Nana Benz's advice, since it was for the offers as they stood.
 - Holding a key down makes or takes back only one throw, or one offer.

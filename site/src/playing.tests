@@ -14,6 +14,9 @@ pub fn open_stall(is_touch_screen: Bool = false) -> BrowserTab {
 pub fn go_to(tab: BrowserTab, day: Str) {
   tab.click(css(".day-picker"))
   tab.click(css("[role=option] .title", text: day))
+
+  // Until then the page has to ask where the next click is, which only Chromium can say.
+  wait(410ms)
 }
 
 pub fn take_aim(tab: BrowserTab, slot: Int, stand: Int, angle: Int) {

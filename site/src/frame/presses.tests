@@ -194,9 +194,9 @@ const closers: List<(Cover, Text)> = [
   (:list, css("[role=option] .title", text: "Saturday")),
   (:list, css("[role=option] .title", text: "Friday")),
   (:list, css(".controls button")),
+  (:list, css(".slot .offer")),
   (:help, "Back to the stall"),
   (:help, css(".controls button")),
-  (:help, css(".slot .offer")),
   (:help, css(".controls label:first-child input")),
   (:help, css("[aria-label='Take back the throw']")),
   (:results, "Take back a throw"),
@@ -205,6 +205,11 @@ const closers: List<(Cover, Text)> = [
   (:results, css("[aria-label='Start the day over']")),
 ]
 
+// All but the tooltips, which come and go with the pointer.
+fn state_of(tab: BrowserTab) -> List<Text> {
+  tab.texts(css("header, main, dialog, [role=listbox]")) + [tab.value("Walk"), tab.value("Aim")]
+}
+
 test "whatever a click or a tap closes, a second one changes nothing" {
   set_time_limit(5m)
   (cover, target) = each(closers)
@@ -212,19 +217,22 @@ test "whatever a click or a tap closes, a second one changes nothing" {
   for is_finger in [false, true] {
     load_last_bolt(tab)
     put_up(tab, cover)
+
+    // It has to be scrolled to.
+    if target == "Back to the stall" { tab.focus(target) }
     (x, y) = middle_of(tab, target)
     press: Press = if is_finger { :finger(x, y) } else { :mouse(x, y) }
-    covered = tab.screen()
+    covered = state_of(tab)
     hold(tab, press, 80ms)
 
     // A mouse that rests on the floor aims, whether or not it's pressed.
     if not is_finger { move_mouse(tab, x, y + 1.0) }
     wait(380ms)
-    uncovered = tab.screen()
+    uncovered = state_of(tab)
     expect uncovered != covered
     hold(tab, if is_finger { :finger(x, y + 1.0) } else { :mouse(x, y + 1.0) }, 200ms)
     wait(1s)
-    expect tab.screen() == uncovered
+    expect state_of(tab) == uncovered
   }
 }
 
