@@ -1,6 +1,8 @@
 // That the controls keep still, and stay in the window.
 import test_tabs { BoundingBox, BrowserTab, becomes_true, css, wait }
-import ./playing { go_to, let_go, open_pile, open_stall, pile_shown, settle, take_aim }
+import ./playing {
+  bowl, go_to, let_go, open_pile, open_stall, pile_shown, settle, take_aim, toggle_bolt,
+}
 
 with test_tabs
 
@@ -55,4 +57,72 @@ test "a press on Bowl that's held while a sale is paid throws the bolt" {
   expect takings(tab) == "57,000 F"
   expect pile_shown(tab).map(row => "{row.cut_text(" long").0}")
     == ["Lagoon Eyes 8 m", "Violet Records 6 m", "Indigo Swallows 7 m"]
+}
+
+// These are on both sides of each change of layout, and where the header is tightest.
+fn places_in_every_window(tab: BrowserTab) -> List<(Int, Int, List<BoundingBox>)> {
+  windows = [320, 360, 430, 559, 560, 660, 832, 833, 900, 960, 1280].flat_map(
+    width => [400, 600, 800].map(height => (width, height))
+  )
+  windows.map(((width, height)) => {
+    tab.resize(width, height)
+    tab.scroll_by(css("header"), 0.0, -5000.0)
+    (width, height, places(tab))
+  })
+}
+
+test "the controls have one place in each window, whatever the takings, the news and the bolts" {
+  set_time_limit(10m)
+  tab = open_stall(is_touch_screen: each(true, false))
+  at_first = places_in_every_window(tab)
+
+  // The longest takings, with the longest total under them.
+  go_to(tab, "Friday")
+  throws = [
+    (0, 350, 48), (1, 350, 48), (2, 350, -42), (0, 250, -30), (2, 150, 42), (2, 350, -42),
+    (2, 350, 48),
+  ]
+  for (slot, stand, angle) in throws { bowl(tab, slot, stand, angle) }
+
+  take_aim(tab, 0, 250, 48)
+  toggle_bolt(tab, 1)
+  expect takings(tab) == "136,000 F" and places_in_every_window(tab) == at_first
+
+  // No bolt at hand, no plan and no news.
+  wasted = List.filled(4, `{"slot":0,"stand":50,"angle":-80}`).join(",")
+  tab.store(:local, "wax-prints.day", `{"day":"night","seed":0,"throws":[` + wasted + "]}")
+  tab.reload()
+  let_go(tab, 0, 150, 50)
+  expect tab.count(css(".bolt")) == 0 and places_in_every_window(tab) == at_first
+}
+
+// A page that got shorter would scroll back by itself, and a browser may also scroll to follow a
+// customer's card. It's played by keys, since a test's click scrolls to its target.
+test "nothing moves the controls all day, though the pile is open and the page is scrolled down" {
+  set_time_limit(10m)
+  (width, height) = each((320, 568), (390, 800), (568, 320), (844, 390), (900, 520), (1280, 800))
+  tab = open_wednesday(width, height)
+  tab.set_frame_rate(4)
+  take_aim(tab, 1, 450, -42)
+  open_pile(tab)
+  tab.scroll_by(css(".pile .opener"), 0.0, 5000.0)
+  wait(1s)
+  at_first = places(tab)
+  while tab.count(css(".closing")) == 0 {
+    expect places(tab) == at_first
+    tab.press("up")
+    tab.press("left")
+    while tab.count(css(".closing, .commentary:not(:empty)")) == 0 {
+      expect places(tab) == at_first
+      wait(1s)
+    }
+
+    if tab.count(css(".closing")) == 0 {
+      expect places(tab) == at_first
+      tab.press("h")
+      wait(1s)
+    }
+  }
+
+  expect takings(tab) != "57,000 F"
 }
