@@ -59,6 +59,8 @@ It's written in Stet, whose pages are experimental, and it has been tried only i
   - When a click or tap closes a question, the results, the help or the list of days, a second one
     does nothing if it begins within 0.4 seconds and 30 pixels. A key, or a press elsewhere, works
     at once.
+- **The controls keep still.** Until the stall closes, no throw, sale, aim or news moves the floor,
+  the row of bolts at hand or Bowl, in any window from 320 pixels wide up.
 - **The plan is exactly what the throw then does.** Whenever the guide is drawn, it lists each sale
   in order, outlines and numbers its strip, and gives the rise in takings, spare bolts included.
   Just those who would buy get a ✓, at the stall or in line. The figures are from before any sale.
@@ -178,12 +180,13 @@ checked at run time.
 - `O` offers the bolt that's held, or withdraws it. A bolt's Offer button doesn't pick it up.
 - Changing an offer puts away Nana Benz's advice, since it was for the offers as they stood.
 - Holding a key down makes or takes back only one throw, or one offer.
-- A slider or a scrolling row that has the focus keeps the arrow keys, which otherwise aim and bowl.
-  The pile's list keeps the up arrow.
+- A slider, or a scrolling row, plan or news, that has the focus keeps the arrow keys, which
+  otherwise aim and bowl. The pile's list keeps the up arrow.
 - While cloth is moving, the pile's list gives the areas as they are with every strip laid whole.
 - The browser keeps each day's best result, from the moment of its last throw, and whether sound is
   on. If no day is kept, the page opens on the first that has fewer than two stars.
 - Starting a night over keeps its deal. "Play again", or coming from another day, deals a new one.
+- News or a plan that's too long for its place scrolls there.
 - A phone shows the floor, the customers' figures, the bolts at hand, Bowl and the plan's total
   together. The total is under the takings, and the pile and the plan's list are below Bowl.
 - Held sideways, it leaves out the title and the names of the customers' prints, and the floor stays

@@ -1,13 +1,26 @@
-/* The floor is as wide as it can be while all of it fits in the window's height. */
+/* The floor is as wide as it can be while all of it fits in the window's height.
+
+   The controls have to keep still, so only the window sets their places and the page's height. If
+   the page got shorter, one that's scrolled to its end would move. What doesn't fit its box
+   scrolls there. */
 .page {
   --floor-width: max(32rem, (100dvh - 11.5rem) * 1.19);
   --bunting-height: 1.3rem;
+  --pile-height: min(13rem, 60dvh);
   max-width: calc(var(--floor-width) + 26rem);
   margin: auto;
   padding: calc(var(--bunting-height) + 0.5rem) 1rem 0.5rem;
+  overflow-anchor: none;
 }
 
-header { display: flex; flex-wrap: wrap; gap: 0.5rem 1rem; align-items: center; margin-bottom: 0.6rem }
+/* There's room for the longest takings from the start. */
+header {
+  display: grid;
+  grid-template-columns: minmax(0, max-content) auto minmax(14rem, 1fr) auto;
+  gap: 1rem;
+  align-items: center;
+  margin-bottom: 0.6rem;
+}
 
 .money { margin-left: auto; font-size: 0.8rem; line-height: 1.1; text-align: right; white-space: nowrap }
 .takings { margin: 0 }
@@ -19,21 +32,37 @@ main {
   gap: 0.4rem 1.5rem;
 }
 
-/* The floor stays in the window while the stall scrolls beside it. */
-.floor { grid-area: floor; position: sticky; top: 0.5rem; align-self: start }
-.scene { grid-area: floor }
-.planned { grid-area: planned }
+/* The floor stays in the window while the stall scrolls beside it. The news and the plan share the
+   room under it, which is more if the window is too narrow for the whole floor width. */
+.floor {
+  display: flex;
+  flex-direction: column;
+  grid-area: floor;
+  position: sticky;
+  top: 0.5rem;
+  align-self: start;
+  height: min(var(--floor-width) / 1.19 + 6.6rem, (100vw - 26rem) / 1.19 + 14rem);
+}
+
+.scene { display: contents; grid-area: floor }
+.planned { display: flex; grid-area: planned; min-height: 0 }
 .customers { grid-area: customers }
 .bolts { grid-area: bolts }
 .strips { grid-area: strips; padding-top: 0.2rem }
+.strips:has(:global([aria-expanded="true"])) { height: calc(var(--pile-height) + 3rem) }
+
+@media (max-width: 62rem), (max-height: 42rem) {
+  h1 { font-size: 1.25rem }
+}
 
 @media (max-width: 52rem) {
   .page { --bunting-height: 0.7rem; max-width: max(26rem, 62dvh); padding: 0.8rem 0.6rem 0.5rem }
-  header { display: grid; grid-template: ". toolbar" / minmax(0, 1fr) auto; gap: 0.1rem 0.3rem }
+  header { grid-template: ". toolbar" minmax(2.5rem, auto) / minmax(0, 1fr) auto; gap: 0.1rem 0.3rem }
   h1 { font-size: 1rem }
   .toolbar { grid-area: toolbar; justify-self: end }
   main { grid-template: "customers" "floor" "bolts" "strips" "planned" / minmax(0, 1fr) }
   .floor { display: contents }
+  .scene { display: block }
 }
 
 /* A phone that's held sideways. The floor fills the height, if that leaves room for the stall. */
@@ -45,7 +74,7 @@ main {
     padding: 0.6rem 0.5rem 0.5rem;
   }
 
-  header { display: grid; grid-template: ". . toolbar" / minmax(0, 1fr) auto auto; gap: 0.3rem; margin-bottom: 0.25rem }
+  header { grid-template: ". . toolbar" / minmax(0, 1fr) auto auto; gap: 0.3rem; margin-bottom: 0.25rem }
   h1 { position: absolute; clip-path: inset(50%) }
 
   main {
@@ -54,5 +83,5 @@ main {
   }
 
   .floor { display: contents }
-  .scene { position: sticky; top: 0.25rem; align-self: start }
+  .scene { display: block; position: sticky; top: 0.25rem; align-self: start }
 }

@@ -1,5 +1,6 @@
 svg {
   display: block;
+  flex: none;
   width: 100%;
   outline: none;
   cursor: crosshair;

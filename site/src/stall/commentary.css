@@ -1,10 +1,20 @@
-.commentary { min-height: 1.5em; margin: 0.5rem 0 0.35rem; font-size: 1rem; text-align: center; text-wrap: balance }
-
-@media (max-width: 52rem) {
-  .commentary { min-height: 3em; margin-bottom: 0; font-size: 0.85rem }
+/* If there isn't room for both, it gives way before the plan does. */
+.commentary {
+  flex-shrink: 1000;
+  min-height: 1lh;
+  margin: 0.5rem 0 0.35rem;
+  overflow-y: auto;
+  font-size: 1rem;
+  text-align: center;
+  text-wrap: balance;
+  scrollbar-width: thin;
 }
 
-/* The news of a very long chain scrolls, or it would push Bowl out of an upright phone's window. */
-@media (max-width: 35rem) {
-  .commentary { max-height: 7.5em; overflow-y: auto }
+/* On a phone, it always has the lines that the news of three sales needs. */
+@media (max-width: 52rem), (max-height: 32rem) {
+  .commentary { height: 4lh; margin-bottom: 0; font-size: 0.85rem; line-height: 1.25 }
+}
+
+@media (min-width: 23.5rem) and (max-width: 52rem) and (orientation: portrait) {
+  .commentary { height: 3lh }
 }

@@ -1,4 +1,5 @@
 // A line under the floor that says what has just happened.
+import ../frame/keys
 import ../game
 import ../hint
 import ../rules/market { Sale }
@@ -6,7 +7,7 @@ import ../rules/strip { Bolt, Strip }
 import ../words { francs, meters }
 
 pub view Commentary() {
-  <p class="commentary" role="status">{latest_news()}</p>
+  <p class="commentary" role="status" on.keydown={keys.keep_arrows(event)}>{latest_news()}</p>
 }
 
 fn latest_news() -> Text {

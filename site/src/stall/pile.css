@@ -5,7 +5,7 @@ small { color: var(--muted-foreground); font-size: 0.78rem; font-weight: 400 }
 p { margin: 0; padding: 0.3rem 0.8rem 0.6rem }
 
 /* It's short enough to leave the floor in the window, where a row's strip is outlined. */
-ol { max-height: min(13rem, 60dvh); margin: 0; padding: 0 0.25rem 0.25rem; overflow: hidden auto; outline: none; scrollbar-width: thin }
+ol { max-height: var(--pile-height); margin: 0; padding: 0 0.25rem 0.25rem; overflow: hidden auto; outline: none; scrollbar-width: thin }
 
 li {
   display: grid;

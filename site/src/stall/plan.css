@@ -1,6 +1,7 @@
 /* It keeps its height while it's empty, so that nothing moves as the player aims. */
 .plan {
   display: flex;
+  flex: 1;
   gap: 0.6rem;
   align-items: center;
   min-height: 2.6rem;
@@ -11,7 +12,18 @@
 
 .plan:not(:empty) { padding: 0.2rem 0.5rem; border-radius: var(--radius); background: var(--card); box-shadow: 0 0 0 1px var(--rule) }
 
-ol { display: flex; flex: 1; flex-wrap: wrap; gap: 0.2rem 0.6rem; margin: 0; padding: 0 }
+ol {
+  display: flex;
+  flex: 1;
+  flex-wrap: wrap;
+  gap: 0.2rem 0.6rem;
+  align-self: stretch;
+  margin: 0;
+  padding: 0;
+  overflow-y: auto;
+  scrollbar-width: thin;
+}
+
 li { display: flex; gap: 0.35rem; align-items: center; margin: 0 }
 small { display: block; font-size: 0.75rem }
 p { flex: 1; margin: 0 }
@@ -34,9 +46,9 @@ p { flex: 1; margin: 0 }
 
 /* On a phone, each sale has a line of its own. */
 @media (max-width: 52rem), (max-height: 32rem) {
-  .plan { flex-direction: column; gap: 0.3rem; align-items: stretch; min-height: 8rem }
+  .plan { flex-direction: column; gap: 0.3rem; align-items: stretch; height: 10rem }
   .plan:not(:empty) { padding-block: 0.5rem }
-  ol { flex-direction: column }
+  ol { flex-flow: column }
   small { display: inline-block; white-space: pre }
   .total b { display: inline }
   .rise { display: block }

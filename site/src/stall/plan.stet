@@ -1,4 +1,5 @@
 // The sales that the throw being aimed would make, and what they'd add to the takings.
+import ../frame/keys
 import ../game
 import ../rules/market { Sale, spare_bolt_bonus }
 import ../rules/plan { Plan }
@@ -29,7 +30,7 @@ pub view PlannedRise() {
 }
 
 view Listed(plan: Plan) {
-  <ol>
+  <ol on.keydown={keys.keep_arrows(event)}>
     for place, sale in plan.sales key place { <Row place={place} sale={sale}/> }
     if plan.spare_bolts > 0 {
       <li class="spare">
