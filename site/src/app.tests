@@ -1,5 +1,5 @@
 import test_tabs { BrowserTab, css, open_tab }
-import ./playing { bowl, go_to, on_offer, open_stall, pile_row, settle, take_aim, ticked }
+import ./playing { bowl, go_to, on_offer, open_stall, out_of_sight, pile_row, settle, take_aim, ticked }
 
 with test_tabs
 
@@ -58,21 +58,6 @@ test "the longest figures push nothing out of its box, at any width from 320 pix
 
 // Two common phones, a small and a large one, and two whose browser's bars take some of the height.
 const sideways_phones = [(844, 390), (667, 375), (568, 320), (932, 430), (667, 331), (915, 320)]
-
-// The parts that a player needs for a throw, of which any isn't wholly in the window.
-fn out_of_sight(tab: BrowserTab, width: Int, height: Int) -> List<Text> {
-  parts: List<Text> = [
-    "#stage", ".seller", ".customer", ".figures", ".bolt", ".offer", ".rise", ".controls button",
-  ]
-  parts.filter(part => {
-    tab.count(css(part)) != tab.bounding_boxes(css(part)).count(box => {
-      0.0 <= box.x
-        and box.x + box.width <= F64(width)
-        and 0.0 <= box.y
-        and box.y + box.height <= F64(height)
-    })
-  })
-}
 
 test "any phone held sideways shows all that a throw needs, and aims where it's pressed" {
   set_time_limit(5m)

@@ -1,7 +1,8 @@
 // That the controls keep still, and stay in the window.
 import test_tabs { BoundingBox, BrowserTab, becomes_true, css, wait }
 import ./playing {
-  bowl, go_to, let_go, open_pile, open_stall, pile_shown, settle, take_aim, toggle_bolt,
+  bowl, go_to, let_go, open_pile, open_stall, out_of_sight, pile_shown, settle, take_aim,
+  toggle_bolt,
 }
 
 with test_tabs
@@ -125,4 +126,37 @@ test "nothing moves the controls all day, though the pile is open and the page i
   }
 
   expect takings(tab) != "57,000 F"
+}
+
+test "a short upright phone shows all that a throw needs, before a chain and after it" {
+  set_time_limit(5m)
+  (width, height) = each((360, 550), (375, 553), (360, 640), (390, 664))
+  tab = open_wednesday(width, height, is_touch_screen: true)
+  take_aim(tab, 1, 450, -42)
+  tab.scroll_by(css(".at-hand"), 0.0, -5000.0)
+  wait(1s)
+  expect out_of_sight(tab, width, height) == [] and tab.count(css(".figures, .bolt, .offer")) == 9
+  expect tab.texts(css(".rise")) == ["This throw +57,000 F"]
+  tab.tap("Bowl")
+  settle(tab)
+  take_aim(tab, 2, 50, 60)
+  expect out_of_sight(tab, width, height) == [] and tab.count(css(".figures, .bolt, .offer")) == 9
+  expect tab.texts(css(".rise"))[0].starts_with("This throw ")
+  expect tab.texts(css(".commentary"))[0].ends_with("with a chain bonus of 10,000 F.")
+}
+
+// The least room between the icon of a bolt's Offer button and that button's edges.
+fn room_round_icons(tab: BrowserTab) -> F64 {
+  buttons = tab.bounding_boxes(css(".slot .offer"))
+  var gaps = List<F64>()
+  for slot, icon in tab.bounding_boxes(css(".slot .offer svg")) {
+    button = buttons[slot]
+    gaps += [icon.x - button.x, button.x + button.width - icon.x - icon.width, icon.y - button.y]
+  }
+
+  gaps.min() else panic("there are bolts at hand")
+}
+
+test "the icon of a bolt's Offer button is clear of its edges on a sideways phone" {
+  expect room_round_icons(open_wednesday(844, 390, is_touch_screen: true)) >= 4.0
 }

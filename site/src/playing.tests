@@ -116,3 +116,18 @@ pub fn on_offer(tab: BrowserTab) -> List<Text> {
 
   found
 }
+
+// The parts that a player needs for a throw, of which any isn't wholly in the window.
+pub fn out_of_sight(tab: BrowserTab, width: Int, height: Int) -> List<Text> {
+  parts: List<Text> = [
+    "#stage", ".seller", ".customer", ".figures", ".bolt", ".offer", ".rise", ".controls button",
+  ]
+  parts.filter(part => {
+    tab.count(css(part)) != tab.bounding_boxes(css(part)).count(box => {
+      0.0 <= box.x
+        and box.x + box.width <= F64(width)
+        and 0.0 <= box.y
+        and box.y + box.height <= F64(height)
+    })
+  })
+}
