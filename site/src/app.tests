@@ -1,5 +1,8 @@
 import test_tabs { BrowserTab, css, open_tab }
-import ./playing { bowl, go_to, on_offer, open_stall, out_of_sight, pile_row, settle, take_aim, ticked }
+import ./playing {
+  bowl, go_to, on_offer, open_stall, out_of_sight, pile_row, settle, show_long_figures, take_aim,
+  ticked,
+}
 
 with test_tabs
 
@@ -21,19 +24,6 @@ test "it fits a phone, a tablet and a laptop" {
   expect (stage.height - stage.width * 702.0 / 836.0).abs() < 1.0
   bolt = tab.bounding_box(css(".slot:first-child .bolt"))
   expect max(stage.y + stage.height, bolt.y + bolt.height) <= F64(height)
-}
-
-// Brings the takings to six digits, and gives a customer figures as long as they can be.
-fn show_long_figures(tab: BrowserTab) {
-  go_to(tab, "Friday")
-  throws = [
-    (0, 350, 48), (1, 350, 48), (2, 350, -42), (0, 250, -30), (2, 150, 42), (2, 350, -42),
-    (2, 350, 48),
-  ]
-  for (slot, stand, angle) in throws { bowl(tab, slot, stand, angle) }
-
-  take_aim(tab, 0, 250, 48)
-  expect tab.texts(css(".takings b, .figures"))[..2] == ["136,000 F", "11.8 of 14 m² → 14.2 ✓"]
 }
 
 fn spilling(tab: BrowserTab) -> List<Text> {
@@ -83,6 +73,14 @@ test "any phone held sideways shows all that a throw needs, and aims where it's 
   }
 }
 
+// A card cuts off whatever falls below it.
+fn expect_whole_figures(tab: BrowserTab) {
+  cards = tab.bounding_boxes(css(".customer"))
+  for place, figures in tab.bounding_boxes(css(".figures")) {
+    expect figures.y + figures.height <= cards[place].y + cards[place].height
+  }
+}
+
 test "the longest figures and their tick fit any phone held sideways" {
   set_time_limit(5m)
   tab = open_stall(is_touch_screen: true)
@@ -90,12 +88,30 @@ test "the longest figures and their tick fit any phone held sideways" {
   for (width, height) in sideways_phones {
     tab.resize(width, height)
     expect spilling(tab) == [] and out_of_sight(tab, width, height) == []
+    expect_whole_figures(tab)
+  }
+}
 
-    // A card cuts off whatever falls below it.
-    cards = tab.bounding_boxes(css(".customer"))
-    for place, figures in tab.bounding_boxes(css(".figures")) {
-      expect figures.y + figures.height <= cards[place].y + cards[place].height
-    }
+// These are on both sides of each change of layout, and as near to square as can be.
+fn upright_windows() -> List<(Int, Int)> {
+  [360, 375, 390, 430, 550, 600, 752, 832, 833, 1024].flat_map(width => {
+    [550, 600, 664, 752, 753, 834, 1024]
+      .filter(height => height >= width)
+      .map(height => (width, height))
+  })
+}
+
+test "any upright window from 360 by 550 up shows all that a throw needs, and a wide enough floor" {
+  set_time_limit(5m)
+  tab = open_stall(is_touch_screen: each(true, false))
+  show_long_figures(tab)
+  settle(tab)
+  for (width, height) in upright_windows() {
+    tab.resize(width, height)
+    tab.scroll_by(css("header"), 0.0, -5000.0)
+    expect out_of_sight(tab, width, height) == [] and spilling(tab) == []
+    expect tab.bounding_box(css("#stage")).width >= 280.0
+    expect_whole_figures(tab)
   }
 }
 

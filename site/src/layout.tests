@@ -1,8 +1,8 @@
 // That the controls keep still, and stay in the window.
 import test_tabs { BoundingBox, BrowserTab, becomes_true, css, wait }
 import ./playing {
-  bowl, go_to, let_go, open_pile, open_stall, out_of_sight, pile_shown, settle, take_aim,
-  toggle_bolt,
+  go_to, let_go, open_pile, open_stall, out_of_sight, pile_shown, settle, show_long_figures,
+  take_aim, toggle_bolt,
 }
 
 with test_tabs
@@ -78,16 +78,9 @@ test "the controls have one place in each window, whatever the takings, the news
   at_first = places_in_every_window(tab)
 
   // The longest takings, with the longest total under them.
-  go_to(tab, "Friday")
-  throws = [
-    (0, 350, 48), (1, 350, 48), (2, 350, -42), (0, 250, -30), (2, 150, 42), (2, 350, -42),
-    (2, 350, 48),
-  ]
-  for (slot, stand, angle) in throws { bowl(tab, slot, stand, angle) }
-
-  take_aim(tab, 0, 250, 48)
+  show_long_figures(tab)
   toggle_bolt(tab, 1)
-  expect takings(tab) == "136,000 F" and places_in_every_window(tab) == at_first
+  expect places_in_every_window(tab) == at_first
 
   // No bolt at hand, no plan and no news.
   wasted = List.filled(4, `{"slot":0,"stand":50,"angle":-80}`).join(",")
@@ -159,4 +152,16 @@ fn room_round_icons(tab: BrowserTab) -> F64 {
 
 test "the icon of a bolt's Offer button is clear of its edges on a sideways phone" {
   expect room_round_icons(open_wednesday(844, 390, is_touch_screen: true)) >= 4.0
+}
+
+test "a bolt's Offer icon has room at any width, whether or not the bolt is on offer" {
+  set_time_limit(5m)
+  tab = open_stall(is_touch_screen: true)
+  toggle_bolt(tab, 0)
+  for width in 320..=1000 by 20 {
+    for height in [390, 1000] {
+      tab.resize(width, height)
+      expect room_round_icons(tab) >= 4.0
+    }
+  }
 }

@@ -119,8 +119,10 @@ pub fn on_offer(tab: BrowserTab) -> List<Text> {
 
 // The parts that a player needs for a throw, of which any isn't wholly in the window.
 pub fn out_of_sight(tab: BrowserTab, width: Int, height: Int) -> List<Text> {
+  // A wide layout has the plan's total under the floor, and not under the takings.
+  total = if width > 832 and height > 512 { ".plan .total" } else { ".rise" }
   parts: List<Text> = [
-    "#stage", ".seller", ".customer", ".figures", ".bolt", ".offer", ".rise", ".controls button",
+    "#stage", ".seller", ".customer", ".figures", ".bolt", ".offer", total, ".controls button",
   ]
   parts.filter(part => {
     tab.count(css(part)) != tab.bounding_boxes(css(part)).count(box => {
@@ -130,4 +132,17 @@ pub fn out_of_sight(tab: BrowserTab, width: Int, height: Int) -> List<Text> {
         and box.y + box.height <= F64(height)
     })
   })
+}
+
+// Brings the takings to six digits, and gives a customer figures as long as they can be.
+pub fn show_long_figures(tab: BrowserTab) {
+  go_to(tab, "Friday")
+  throws = [
+    (0, 350, 48), (1, 350, 48), (2, 350, -42), (0, 250, -30), (2, 150, 42), (2, 350, -42),
+    (2, 350, 48),
+  ]
+  for (slot, stand, angle) in throws { bowl(tab, slot, stand, angle) }
+
+  take_aim(tab, 0, 250, 48)
+  expect tab.texts(css(".takings b, .figures"))[..2] == ["136,000 F", "11.8 of 14 m² → 14.2 ✓"]
 }
