@@ -61,6 +61,9 @@ It's written in Stet, whose pages are experimental, and it has been tried only i
     at once.
 - **The controls keep still.** Until the stall closes, no throw, sale, aim or news moves the floor,
   the row of bolts at hand or Bowl, in any window from 320 pixels wide up.
+- **Any upright window from 360 by 550 pixels up shows all that a throw needs,** without scrolling:
+  the floor, at least 280 pixels wide, the customers' figures, the bolts at hand, Bowl and the plan's
+  total.
 - **The plan is exactly what the throw then does.** Whenever the guide is drawn, it lists each sale
   in order, outlines and numbers its strip, and gives the rise in takings, spare bolts included.
   Just those who would buy get a ✓, at the stall or in line. The figures are from before any sale.
@@ -187,11 +190,11 @@ checked at run time.
   on. If no day is kept, the page opens on the first that has fewer than two stars.
 - Starting a night over keeps its deal. "Play again", or coming from another day, deals a new one.
 - News or a plan that's too long for its place scrolls there.
-- A phone shows the floor, the customers' figures, the bolts at hand, Bowl and the plan's total
-  together. The total is under the takings, and the pile and the plan's list are below Bowl.
-- Held sideways, it leaves out the title and the names of the customers' prints, and the floor stays
-  in view while the stall scrolls. That's in any window that's at least 560 pixels wide and at most
-  512 high.
+- On a phone, the plan's total is under the takings, and the pile and the plan's list are below Bowl.
+  So are the news and the line, if it's upright and at most 752 pixels high.
+- Held sideways, a phone shows all that a throw needs too. It leaves out the title and the names of
+  the customers' prints, and the floor stays in view while the stall scrolls. That's in any window
+  that's at least 560 pixels wide and at most 512 high.
 
 ## The code
 

@@ -65,6 +65,23 @@ main {
   .scene { display: block }
 }
 
+/* Upright, the floor has the height that's left by all that's above Bowl. */
+@media (max-width: 52rem) and (orientation: portrait) {
+  .page { --floor-width: max(280px, (100svh - 28.25rem) * 1.19) }
+}
+
+/* If the phone is short, the news and the line go below Bowl. */
+@media (max-width: 52rem) and (max-height: 47rem) and (orientation: portrait) {
+  .page { --floor-width: max(280px, (100svh - 18.25rem) * 1.19) }
+  header { margin-bottom: 0.3rem }
+  main { display: flex; flex-direction: column; gap: 0.35rem }
+  .scene, .customers, .bolts, :is(.customers, .bolts) > :global(section) { display: contents }
+  main :global(:is(.commentary, .closed)) { order: 1 }
+  main :global(.queue) { order: 2 }
+  .strips { order: 3 }
+  .planned { order: 4 }
+}
+
 /* A phone that's held sideways. The floor fills the height, if that leaves room for the stall. */
 @media (min-width: 35rem) and (max-height: 32rem) {
   .page {

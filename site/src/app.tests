@@ -28,8 +28,8 @@ test "it fits a phone, a tablet and a laptop" {
 
 fn spilling(tab: BrowserTab) -> List<Text> {
   boxes: List<Text> = [
-    "html", "header", "main", "section", ".customer", ".figures", ".commentary", ".slot", ".offer",
-    ".plan",
+    "html", "header", "main", ".at-stall", ".at-hand", ".queue", ".controls", ".pile", ".customer",
+    ".figures", ".commentary", ".slot", ".offer", ".plan",
   ]
   boxes.filter(box => tab.overflows_horizontally(css(box)))
 }

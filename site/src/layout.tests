@@ -132,7 +132,7 @@ test "a short upright phone shows all that a throw needs, before a chain and aft
   expect tab.texts(css(".rise")) == ["This throw +57,000 F"]
   tab.tap("Bowl")
   settle(tab)
-  take_aim(tab, 2, 50, 60)
+  take_aim(tab, 2, 400, 20)
   expect out_of_sight(tab, width, height) == [] and tab.count(css(".figures, .bolt, .offer")) == 9
   expect tab.texts(css(".rise"))[0].starts_with("This throw ")
   expect tab.texts(css(".commentary"))[0].ends_with("with a chain bonus of 10,000 F.")

@@ -2,6 +2,8 @@ svg {
   display: block;
   flex: none;
   width: 100%;
+  max-width: var(--floor-width);
+  margin-inline: auto;
   outline: none;
   cursor: crosshair;
   touch-action: none;

@@ -4,6 +4,9 @@ section { display: grid; gap: 0.6rem; align-content: start }
 .at-hand p { grid-column: 1 / -1; place-self: center }
 .slot { display: grid; grid-template-columns: minmax(0, 1fr) 2.1rem; gap: 0.2rem; font-size: 0.68rem }
 
+/* Side by side, the tag and the word could just fill the button. */
+.slot > :global(.offer) { flex-flow: column }
+
 .bolt {
   display: grid;
   grid-template-columns: minmax(0, 1fr);

@@ -49,6 +49,11 @@ small { margin-left: 0.2rem; color: var(--muted-foreground); font: 400 0.8rem va
   .forecast { margin-left: auto }
 }
 
+@media (max-width: 52rem) and (max-height: 47rem) and (orientation: portrait) {
+  .at-stall { grid-template-rows: 4.4rem }
+  .customer { grid-template: 2rem auto 1fr / 1.6rem minmax(0, 1fr) }
+}
+
 /* On a phone that's held sideways, the cards share the height that the header and the bolts leave. */
 @media (min-width: 35rem) and (max-height: 32rem) {
   section { --card-height: clamp(2rem, (100dvh - 14.5rem) / 3, 3.2rem); gap: 0.25rem }
