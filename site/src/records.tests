@@ -1,4 +1,4 @@
-import test_tabs { BrowserTab, css, open_tab }
+import test_tabs { BrowserTab, css, wait }
 import ./playing { bowl, go_to, open_stall }
 
 with test_tabs
@@ -50,4 +50,67 @@ test "if a result can't be saved, the results say so, and the browser asks befor
   expect tab.has_text(css(".closing"), "This result couldn't be saved")
   tab.reload()
   expect tab.browser_messages() == ["Leave site?"]
+}
+
+const fridays = `"friday":{"stars":2,"takings":1}`
+const mondays = `"monday":{"stars":3,"takings":65000}`
+
+fn store_results(tab: BrowserTab, results: [Text]) {
+  tab.store(:local, key, `{"by_day":{` + results.join(",") + "}}")
+}
+
+fn is_stored(tab: BrowserTab, result: Str) -> Bool {
+  (tab.stored(:local, key) else "").contains(result)
+}
+
+fn lose_the_day(tab: BrowserTab) {
+  while tab.count(css(".closing")) == 0 { bowl(tab, 0, 715, 0) }
+}
+
+type Sequel = nothing | take_back | lose_it_again | start_tuesday | end_tuesday
+
+test "whatever follows a result that wasn't saved, the browser asks just while it's not kept" {
+  set_time_limit(10m)
+  (sequel, has_room, other_tab_saves) = (each(Sequel.all), each(true, false), each(true, false))
+  tab = open_stall()
+  store_results(tab, [fridays])
+  come_close_to_winning(tab)
+  tab.set_storage_full(true)
+  bowl(tab, 0, 350, 12)
+  tab.set_storage_full(false)
+  if other_tab_saves {
+    store_results(tab, [fridays, `"saturday":{"stars":1,"takings":2}`])
+  }
+
+  tab.set_storage_full(not has_room)
+  expect tab.texts(css(".closing dd.muted")) == ["65,000 F"]
+  match sequel {
+    :nothing => {}
+    :take_back => tab.click("Take back a throw")
+    :lose_it_again => tab.click("Play again")
+    :start_tuesday | :end_tuesday => tab.click("On to Tuesday")
+  }
+
+  wait(1s)
+  if sequel == :start_tuesday { bowl(tab, 0, 715, 0) }
+  if sequel is :lose_it_again | :end_tuesday { lose_the_day(tab) }
+  is_kept = has_room and sequel is :lose_it_again | :end_tuesday
+  expect is_stored(tab, mondays) == is_kept
+  expect is_stored(tab, fridays) and is_stored(tab, "saturday") == other_tab_saves
+  if tab.count(css(".closing")) == 1 {
+    expect tab.has_text(css(".closing"), "couldn't be saved") == not is_kept
+  }
+
+  tab.reload()
+  expect tab.browser_messages().has("Leave site?") == not is_kept
+}
+
+test "full storage brings no warning if a better result is kept already" {
+  tab = open_stall()
+  store_results(tab, [mondays])
+  tab.set_storage_full(true)
+  lose_the_day(tab)
+  expect not tab.has_text(css("body"), "couldn't be saved")
+  tab.reload()
+  expect tab.browser_messages() == [] and is_stored(tab, mondays)
 }
