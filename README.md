@@ -83,11 +83,14 @@ It's written in Stet, whose pages are experimental, and it has been tried only i
   - Nothing is kept once the day ends, is packed up, or has every throw taken back. Taking back a
     day's last throw keeps it again. A day earns no star or best result until it ends.
   - Changing the day and starting over ask first. The browser asks before you leave only if the day
-    couldn't be saved.
+    or a result couldn't be saved.
   - A kept day that can't be read, or couldn't have been played, is ignored whole. The best results
     are saved apart from it.
   - The aim isn't kept: the seller stands where she made the last throw that's kept. A browser that
     is killed outright, unlike a tab that's closed, can lose its last minute of saves.
+- **A result is either kept, or she's told that it wasn't.** The ended day gives up its room in
+  storage first. If the result still can't be saved, the results say so, and the browser asks before
+  she leaves. Earlier results stay as they were.
 
 ## The rules, and what's proved
 
@@ -188,6 +191,8 @@ checked at run time.
 - While cloth is moving, the pile's list gives the areas as they are with every strip laid whole.
 - The browser keeps each day's best result, from the moment of its last throw, and whether sound is
   on. If no day is kept, the page opens on the first that has fewer than two stars.
+- A result that couldn't be saved counts until the page is closed, and is tried again whenever a day
+  ends. One that's no better than the day's saved best loses nothing, so it brings no warning.
 - Starting a night over keeps its deal. "Play again", or coming from another day, deals a new one.
 - News or a plan that's too long for its place scrolls there.
 - On a phone, the plan's total is under the takings, and the pile and the plan's list are below Bowl.

@@ -144,8 +144,9 @@ pub fn bowl() {
   after = @market.after(@slot, @aim)
   @history.push(Turn { market: @market, slot: @slot, aim: @aim })
   if after.is_over() {
-    records.enter(@day, after)
+    // If storage is full, the result needs the room that the day has been taking.
     kept.forget()
+    records.enter(@day, after)
   } else {
     kept.save(@day, @seed, @history, after.offers)
   }

@@ -3,8 +3,6 @@ import ./playing { bowl, go_to, open_stall }
 
 with test_tabs
 
-const key = "wax-prints.records"
-
 // After these, (0, 350, 12) wins three stars and 65,000 F.
 fn come_close_to_winning(tab: BrowserTab) {
   for (slot, stand, angle) in [(1, 350, -60), (1, 450, 30), (2, 50, 18), (0, 350, 30)] {
@@ -56,18 +54,18 @@ const fridays = `"friday":{"stars":2,"takings":1}`
 const mondays = `"monday":{"stars":3,"takings":65000}`
 
 fn store_results(tab: BrowserTab, results: [Text]) {
-  tab.store(:local, key, `{"by_day":{` + results.join(",") + "}}")
+  tab.store(:local, storage_key, `{"by_day":{` + results.join(",") + "}}")
 }
 
 fn is_stored(tab: BrowserTab, result: Str) -> Bool {
-  (tab.stored(:local, key) else "").contains(result)
+  (tab.stored(:local, storage_key) else "").contains(result)
 }
 
 fn lose_the_day(tab: BrowserTab) {
   while tab.count(css(".closing")) == 0 { bowl(tab, 0, 715, 0) }
 }
 
-type Sequel = nothing | take_back | lose_it_again | start_tuesday | end_tuesday
+type Sequel = nothing | take_back | win_it_again | lose_it_again | start_tuesday | end_tuesday
 
 test "whatever follows a result that wasn't saved, the browser asks just while it's not kept" {
   set_time_limit(10m)
@@ -86,15 +84,16 @@ test "whatever follows a result that wasn't saved, the browser asks just while i
   expect tab.texts(css(".closing dd.muted")) == ["65,000 F"]
   match sequel {
     :nothing => {}
-    :take_back => tab.click("Take back a throw")
+    :take_back | :win_it_again => tab.click("Take back a throw")
     :lose_it_again => tab.click("Play again")
     :start_tuesday | :end_tuesday => tab.click("On to Tuesday")
   }
 
   wait(1s)
+  if sequel == :win_it_again { bowl(tab, 0, 350, 12) }
   if sequel == :start_tuesday { bowl(tab, 0, 715, 0) }
   if sequel is :lose_it_again | :end_tuesday { lose_the_day(tab) }
-  is_kept = has_room and sequel is :lose_it_again | :end_tuesday
+  is_kept = has_room and sequel is :win_it_again | :lose_it_again | :end_tuesday
   expect is_stored(tab, mondays) == is_kept
   expect is_stored(tab, fridays) and is_stored(tab, "saturday") == other_tab_saves
   if tab.count(css(".closing")) == 1 {

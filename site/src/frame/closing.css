@@ -3,7 +3,7 @@
 .closing { display: grid; gap: 0.7rem; text-align: center }
 .closing h2 { margin: 0; font: 700 1.4rem var(--font-heading) }
 .rating { display: grid; justify-content: center; font-size: 3.2rem }
-.remark { margin: 0 }
+.remark, .alert { margin: 0 }
 
 .buyers { display: flex; flex-wrap: wrap; justify-content: center }
 .buyers div { display: grid; flex: 1 0 2.6rem; max-width: 5.5rem }

@@ -18,6 +18,11 @@ pub view Closing() {
     <dialog.Dialog class="results" aria-labelledby="closing-title" on.close={@is_open = false}>
       <div class="closing">
         <Verdict market={game.market}/>
+        if records.is_unsaved(game.day) {
+          <p class="alert warning" role="alert">
+            "This result couldn't be saved, so it will be lost when you leave the page."
+          </p>
+        }
         <div class="buyers">
           for sale in game.market.sales key sale.customer.id {
             <div><Portrait id={sale.customer.id} print={sale.customer.print} is_pleased/></div>

@@ -48,7 +48,7 @@ pub action ask_to_start_over() {
 }
 
 task ask_before_leaving {
-  run while kept.has_failed
+  run while kept.has_failed or records.has_failed
 
   await router.ask_before_leaving("Pack up the stall?")
 }

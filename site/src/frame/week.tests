@@ -64,7 +64,7 @@ test "once there's room again, the next throw saves the whole day, and the brows
 type Progress = untouched | rolling | under_way | taken_back | closed
 type WayOut = another_day | start_over | reload | reload_unsaved
 
-test "every way out of a day asks first, just when there are throws to lose" {
+test "every way out of a day asks first, just when there are throws or a result to lose" {
   set_time_limit(5m)
   progress = each(Progress.all)
   way_out = each(WayOut.all)
@@ -86,5 +86,7 @@ test "every way out of a day asks first, just when there are throws to lose" {
   }
 
   was_asked = tab.is_visible("Pack up the stall?") or tab.browser_messages() == ["Leave site?"]
-  expect was_asked == (way_out != :reload and progress is :rolling | :under_way)
+  has_throws_to_lose = way_out != :reload and progress is :rolling | :under_way
+  has_result_to_lose = way_out == :reload_unsaved and progress == :closed
+  expect was_asked == (has_throws_to_lose or has_result_to_lose)
 }
