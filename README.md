@@ -24,10 +24,8 @@ It's written in Stet, whose pages are experimental, and it has been tried only i
 - **Who buys first?** The first satisfied customer of the three at the stall. The floor is judged
   once the bolt has stopped, and again after each sale. So if two want the same print, the first
   may leave too little for the second, whose forecast then has a full bar but no ✓.
-- **Does a press on the floor bowl if it begins in a throw's first 0.4 seconds, and ends after
-  them?** Yes. Letting go is what bowls, so that's the moment that counts.
-- **At night, can she throw a bolt that a sale is about to bring?** Not until it's shown at hand. So
-  after her last bolt, she waits for that throw's first sale.
+- **Does a key work at once after another key has closed something?** Yes, unless it's the same
+  Enter or Space again within 0.4 seconds. That's the second half of a double press, and could bowl.
 
 ## Rules that the owner has settled
 
@@ -49,6 +47,10 @@ It's written in Stet, whose pages are experimental, and it has been tried only i
   and the new bolt leaves her hands at once. A player who waits sees all of the throw.
   - One press throws one bolt at most. Nothing bowls in a throw's first 0.4 seconds, and such a
     press isn't saved up. Nothing bowls with no bolt left.
+  - Letting go is the moment that counts for those 0.4 seconds, on Bowl as on the floor. So a press
+    that begins in them and ends after them bowls.
+  - At night, a bolt can't be thrown until it's shown at hand. So after her last bolt, she waits for
+    that throw's first sale.
   - The guide comes back as soon as she picks up a bolt, moves a slider, presses an aiming or walking
     key, or presses the floor. A mouse that only passes over the floor brings it back once the throw
     has played out. Aiming alone hurries and stops nothing.
@@ -59,6 +61,9 @@ It's written in Stet, whose pages are experimental, and it has been tried only i
   - When a click or tap closes a question, the results, the help or the list of days, a second one
     does nothing if it begins within 0.4 seconds and 30 pixels. A key, or a press elsewhere, works
     at once.
+- **Nana Benz's advice takes over the aim when it arrives,** even during a press.
+- **A second finger, a take-back or the help doesn't call off a press.** So a pinch on the floor bowls.
+- **"Pack up the stall?" stays up until it's answered,** even if the day ends.
 - **The controls keep still.** Until the stall closes, no throw, sale, aim or news moves the floor,
   the row of bolts at hand or Bowl, in any window from 320 pixels wide up.
 - **Any upright window from 360 by 550 pixels up shows all that a throw needs,** without scrolling:
@@ -76,7 +81,7 @@ It's written in Stet, whose pages are experimental, and it has been tried only i
   it, with every throw and sale finished, and the throws can still be taken back one by one.
   - One day is kept at most, with its offers. Only a throw, taking one back, or changing an offer on
     or packing up a day that's under way changes it. The last tab to do one of those decides it,
-    whole, and no open tab's game changes.
+    whole and without warning, even by a take-back. No open tab's game changes.
   - If a save fails, the day's older copy is removed, since reopening on it would give bolts back.
     The next save that works keeps the whole day again.
   - A day that was kept before there were offers reopens with none.
@@ -128,7 +133,8 @@ The proofs leave out how a turn is put together, the geometry and the page. Thes
 
 - **That a turn follows your aim and your offers.** A throw and a sale are each proved, but not that
   a turn is made of just those. Random days are compared with a plain model, rules/trade.tests. The
-  plan, a kept day and a throw that you don't wait for all rely on this.
+  plan, a kept day and a throw that you don't wait for all rely on this. The owner has settled that
+  tests are enough here.
 - **Where cloth goes:** which spots each part of a strip covers, how many folds it has, that the
   folded shape holds just as much cloth as unrolled, and where a roll touches a basket. Sides and
   baskets are compared with a plain model, rules/model.tests, through four folds.
@@ -147,6 +153,9 @@ The proofs leave out how a turn is put together, the geometry and the page. Thes
   two tabs, one of them aiming, and goes at the same pace in both.
 - **That one press throws one bolt at most,** by the button, a tap or a key, just either side of 0.4
   seconds, and with a key held down.
+- **That the second half of a double press does nothing.** Each way out of the results is tried either
+  side of 0.4 seconds. So is a second click, tap or key after the question, the list, the help or
+  the results close. Touch is emulated, and hasn't been tried on a real phone.
 - **What brings the guide back during a throw,** and that a passing mouse doesn't.
 - **That a ✓ means a sale.** It's tried at just enough, at one spot less, with two customers who
   want one print, with each bolt at hand, in line, and where her figure falls or stays.
@@ -154,8 +163,12 @@ The proofs leave out how a turn is put together, the geometry and the page. Thes
 - **That the set days pay what they did before there were offers,** on one winning game of each.
 - **That the day you left is the one that's kept:** writing it down, accepting every day that could
   be played and refusing impossible deals, when it's saved or forgotten, two tabs, and full storage.
-- **That a phone shows all that a throw needs,** in six sideways windows from 568 by 320 up, and
-  upright at 390 by 800.
+- **That a result is kept or warned of,** with Chromium's storage filled to its limit, and with every
+  write refused, whatever she does next and whether or not another tab saves.
+- **That a phone shows all that a throw needs,** in six sideways windows from 568 by 320 up, and some
+  50 upright ones from 360 by 550 up.
+- **That the controls keep still,** in 33 windows with the longest takings and with no bolt at hand,
+  and in six through a whole day, scrolled down with the pile open.
 - **That the page makes every sale that's due,** and that the bolts shown at hand are those that the
   next throw is made from. Each is a `tested claim`, checked after each event in the page's tests.
 - **The rest:** a bolt's thinning and speeding up, the areas shown while cloth is moving, that three
@@ -181,8 +194,7 @@ checked at run time.
   will leave it. A customer whom it's about to serve gets no forecast or ✓. If it ends the day,
   there's no guide, and nothing bowls.
 - Taking back a throw, or starting a day, ends the 0.4 seconds in which nothing bowls.
-- Enter or Space, pressed twice within 0.4 seconds, is a double press too: if the first closes
-  something, the second does nothing. Nor does a second half that comes just after the results open.
+- If the results open between the halves of a double press, the second does nothing to them.
 - `O` offers the bolt that's held, or withdraws it. A bolt's Offer button doesn't pick it up.
 - Changing an offer puts away Nana Benz's advice, since it was for the offers as they stood.
 - Holding a key down makes or takes back only one throw, or one offer.
@@ -208,7 +220,7 @@ checked at run time.
 | rules/ | Folding (course.stet), the pile, the market, a throw's plan, the days, replaying one (diary.stet) and the hint's search |
 | prints/ | Motifs and colorways, and the SVG patterns that are made from them |
 | game, motion, hint, kept, records, spotlight, balafon | The page's state, what it saves, animation and sound |
-| stage/, stall/, frame/ | Views of the floor, of the customers, bolts, plan and pile, and of the page round them |
+| stage/, stall/, frame/ | Views of the floor, of the customers, bolts, plan and pile, and of the page round them, with its keys and double presses |
 
 A kept day is only its deal, its throws and its offers. So a change to a day's stock, to the night's
 deal or to the rules also changes a day that somebody has kept. Change the key in kept.stet with it.
