@@ -39,8 +39,12 @@ pub fn listen() {
 
 fn press_key(event: KeyboardEvent) {
   // No other key presses a button or closes a dialog.
-  if event.key is not "Enter" | " " | "Escape" { return expect_second_half.stop() }
-  if event.repeat { filter(event) } else { begin(:key(event.key), event) }
+  if event.key is "Enter" | " " | "Escape" {
+    if event.repeat { filter(event) } else { begin(:key(event.key), event) }
+  } else if @first?.source is some(:key(_)) {
+    // Enter, Tab and Enter again are no double press.
+    @first = none
+  }
 }
 
 fn release_key(event: KeyboardEvent) {

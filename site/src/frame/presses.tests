@@ -280,3 +280,18 @@ test "a key that's pressed twice doesn't go on to the control that gets the focu
     expect tab.screen() != once
   }
 }
+
+test "a key between two presses makes the second count if it's a key's, but not a click's" {
+  set_time_limit(120s)
+  tab = open_stall()
+  put_up(tab, :help)
+  hold(tab, :mouse(150.0, 300.0), 0ms)
+  tab.press("left")
+  click_here(tab)
+  expect tab.is_disabled("Take back the throw")
+  put_up(tab, :help)
+  tab.press_in("Back to the stall", "enter")
+  tab.press("left")
+  tab.press("enter")
+  expect tab.is_enabled("Take back the throw")
+}
