@@ -6,6 +6,7 @@
 .page {
   --floor-width: max(32rem, (100dvh - 11.5rem) * 1.19);
   --bunting-height: 1.3rem;
+  --room-below: 6.6rem;
   --pile-height: min(13rem, 60dvh);
   max-width: calc(var(--floor-width) + 26rem);
   margin: auto;
@@ -41,7 +42,7 @@ main {
   position: sticky;
   top: 0.5rem;
   align-self: start;
-  height: min(var(--floor-width) / 1.19 + 6.6rem, (100vw - 26rem) / 1.19 + 14rem);
+  height: min(var(--floor-width) / 1.19 + var(--room-below), (100vw - 26rem) / 1.19 + 14rem);
 }
 
 .scene { display: contents; grid-area: floor }
@@ -50,6 +51,11 @@ main {
 .bolts { grid-area: bolts }
 .strips { grid-area: strips; padding-top: 0.2rem }
 .strips:has(:global([aria-expanded="true"])) { height: calc(var(--pile-height) + 3rem) }
+
+/* A low window scrolls anyway, and its small floor wraps the news and the plan. */
+@media (max-height: 42rem) {
+  .page { --room-below: 8.1rem }
+}
 
 @media (max-width: 62rem), (max-height: 42rem) {
   h1 { font-size: 1.25rem }
