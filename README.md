@@ -62,7 +62,8 @@ It's written in Stet, whose pages are experimental, and it has been tried only i
     does nothing if it begins within 0.4 seconds and 30 pixels. A key, or a press elsewhere, works
     at once.
 - **Nana Benz's advice takes over the aim when it arrives,** even during a press.
-- **A second finger, a take-back or the help doesn't call off a press.** So a pinch on the floor bowls.
+- **A second finger, a take-back or the help doesn't call off a press.** So a pinch on the floor
+  bowls.
 - **"Pack up the stall?" stays up until it's answered,** even if the day ends.
 - **The controls keep still.** Until the stall closes, no throw, sale, aim or news moves the floor,
   the row of bolts at hand or Bowl, in any window from 320 pixels wide up.
@@ -153,9 +154,10 @@ The proofs leave out how a turn is put together, the geometry and the page. Thes
   two tabs, one of them aiming, and goes at the same pace in both.
 - **That one press throws one bolt at most,** by the button, a tap or a key, just either side of 0.4
   seconds, and with a key held down.
-- **That the second half of a double press does nothing.** Each way out of the results is tried either
-  side of 0.4 seconds. So is a second click, tap or key after the question, the list, the help or
-  the results close. Touch is emulated, and hasn't been tried on a real phone.
+- **That the second half of a double press does nothing.** Each way out of the results is tried
+  either side of 0.4 seconds. A second click or tap is tried after a question, the list, the help or
+  the results close, and a second key after the last two. Touch is emulated, and hasn't been tried
+  on a real phone.
 - **What brings the guide back during a throw,** and that a passing mouse doesn't.
 - **That a ✓ means a sale.** It's tried at just enough, at one spot less, with two customers who
   want one print, with each bolt at hand, in line, and where her figure falls or stays.

@@ -122,7 +122,14 @@ pub fn out_of_sight(tab: BrowserTab, width: Int, height: Int) -> List<Text> {
   // A wide layout has the plan's total under the floor, and not under the takings.
   total = if width > 832 and height > 512 { ".plan .total" } else { ".rise" }
   parts: List<Text> = [
-    "#stage", ".seller", ".customer", ".figures", ".bolt", ".offer", total, ".controls button",
+    "#stage",
+    ".seller",
+    ".customer",
+    ".figures",
+    ".bolt",
+    ".offer",
+    total,
+    ".controls button",
   ]
   parts.filter(part => {
     tab.count(css(part)) != tab.bounding_boxes(css(part)).count(box => {
