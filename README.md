@@ -18,17 +18,16 @@ It's written in Stet, whose pages are experimental, and it has been tried only i
     stet prove
     stet release        # writes the site to site/dist
 
-## Questions that the spec leaves open
-
-- **Is too much cloth ever wrong?** No. "The right amount" is taken to mean at least what she wants.
-- **Who buys first?** The first satisfied customer of the three at the stall. The floor is judged
-  once the bolt has stopped, and again after each sale. So if two want the same print, the first
-  may leave too little for the second, whose forecast then has a full bar but no ✓.
-- **Does a key work at once after another key has closed something?** Yes, unless it's the same
-  Enter or Space again within 0.4 seconds. That's the second half of a double press, and could bowl.
-
 ## Rules that the owner has settled
 
+- **Too much cloth is never wrong.** "The right amount" means at least what she wants.
+- **The first satisfied customer of the three at the stall buys first.** The floor is judged once the
+  bolt has stopped, and again after each sale. So if two want the same print, the first may leave too
+  little for the second, whose forecast then has a full bar but no ✓.
+- **A repeated Enter or Space is the second half of a double press,** if it comes within 0.4 seconds
+  of one that closed something. Any other key works at once.
+- **The day's name is whole, and clear of the picker's arrow,** in any window from 360 pixels wide up.
+  In a narrower one it may be cut short, inside the picker.
 - **A sliver is enough to pick the strip that's sold.** It's the offered strip of her print if the
   customer can see any of it, face up, at the moment of her sale. Otherwise it's the lowest one that
   she can see any of, and the offer stays. One spot, 25 cm², will do, so she may buy a strip that
