@@ -1,6 +1,6 @@
 import test_tabs { BrowserTab, css, open_tab }
 import ./playing {
-  bowl, go_to, on_offer, open_stall, out_of_sight, pile_row, settle, show_long_figures, take_aim,
+  bowl, on_offer, open_day, open_stall, out_of_sight, pile_row, settle, show_long_figures, take_aim,
   ticked,
 }
 
@@ -14,9 +14,7 @@ test "the page opens on Monday's floor" {
 
 test "it fits a phone, a tablet and a laptop" {
   (width, height) = each((360, 740), (820, 1180), (1366, 680))
-  tab = open_stall()
-  tab.resize(width, height)
-  go_to(tab, "Saturday")
+  tab = open_day("Saturday", window: (width, height))
   expect not tab.overflows_horizontally(css("html"))
 
   // The pointer is only read correctly while the drawing fills its element.
@@ -51,8 +49,7 @@ const sideways_phones = [(844, 390), (667, 375), (568, 320), (932, 430), (667, 3
 
 test "any phone held sideways shows all that a throw needs, and aims where it's pressed" {
   set_time_limit(5m)
-  tab = open_stall(is_touch_screen: each(true, false))
-  go_to(tab, each("Saturday", "Night market"))
+  tab = open_day(each("Saturday", "Night market"), is_touch_screen: each(true, false))
   for (width, height) in sideways_phones {
     tab.resize(width, height)
     settle(tab)
@@ -115,17 +112,11 @@ test "any upright window from 360 by 550 up shows all that a throw needs, and a 
   }
 }
 
-fn aim_at_wednesdays_chain(tab: BrowserTab, width: Int, height: Int) {
-  tab.resize(width, height)
-  go_to(tab, "Wednesday")
-  take_aim(tab, 1, 450, -42)
-  settle(tab)
-}
-
 test "a phone held either way shows the plan's total with all that a throw needs" {
   set_time_limit(5m)
-  tab = open_stall(is_touch_screen: true)
-  aim_at_wednesdays_chain(tab, 390, 800)
+  tab = open_day("Wednesday", window: (390, 800), is_touch_screen: true)
+  take_aim(tab, 1, 450, -42)
+  settle(tab)
   for (width, height) in sideways_phones[..] + [(390, 800)] {
     tab.resize(width, height)
     expect out_of_sight(tab, width, height) == [] and spilling(tab) == []
@@ -145,8 +136,9 @@ test "a phone held either way shows the plan's total with all that a throw needs
 test "a finger can open the pile and make offers, with the floor in view and nothing thrown" {
   set_time_limit(5m)
   (width, height) = each((844, 390), (667, 375), (390, 800))
-  tab = open_stall(is_touch_screen: true)
-  aim_at_wednesdays_chain(tab, width, height)
+  tab = open_day("Wednesday", window: (width, height), is_touch_screen: true)
+  take_aim(tab, 1, 450, -42)
+  settle(tab)
   tab.tap(css(".slot:nth-child(2) .offer"))
   expect tab.texts(css(".rise")) == ["This throw +9,600 F"]
   tab.tap("The pile")
@@ -157,8 +149,9 @@ test "a finger can open the pile and make offers, with the floor in view and not
 }
 
 test "a laptop shows the whole of a chain's plan under the floor" {
-  tab = open_stall()
-  aim_at_wednesdays_chain(tab, 1366, 680)
+  tab = open_day("Wednesday", window: (1366, 680))
+  take_aim(tab, 1, 450, -42)
+  settle(tab)
   plan = tab.bounding_box(css(".plan"))
   expect plan.y + plan.height <= 680.0 and tab.texts(css(".plan li")).size == 3
 }

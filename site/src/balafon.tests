@@ -1,5 +1,5 @@
-import test_tabs { css, open_tab }
-import ./playing { bowl }
+import test_tabs { open_tab }
+import ./playing { bowl, takings }
 
 test "sound that's turned off stays off" with test_tabs {
   tab = open_tab("/")
@@ -13,5 +13,5 @@ test "a thud and a sale both play out with the sound on" with test_tabs {
   tab = open_tab("/")
   bowl(tab, 1, 715, 0)
   bowl(tab, 0, 400, 0)
-  expect tab.texts(css(".takings b")) == ["12,000 F"]
+  expect takings(tab) == "12,000 F"
 }

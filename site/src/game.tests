@@ -1,27 +1,20 @@
 import test_tabs { BrowserTab, becomes_true, css, wait }
 import ./playing {
-  day_shown, plan_shown, toggle_bolt, go_to, let_go, on_offer, open_pile, open_stall, pile_shown,
-  settle, strips,
+  day_shown, let_go, on_offer, open_day, open_pile, open_stall, pile_shown, plan_shown,
+  reopen_on_nights_last_bolt, settle, strips, takings, toggle_bolt,
 }
+import ./rules/solutions { mondays_win }
 
 with test_tabs
 
 test "the page follows a chain of three sales to its end" {
-  tab = open_stall()
-  go_to(tab, "Wednesday")
+  tab = open_day("Wednesday")
   playing.bowl(tab, 1, 450, -42)
 
   // Three strips of 7 m fetch 42,000 F, and the second and third earn 5,000 and 10,000 F more.
-  expect tab.texts(css(".takings b")) == ["57,000 F"] and tab.count(css(".strip")) == 2
+  expect takings(tab) == "57,000 F" and tab.count(css(".strip")) == 2
 }
 
-fn open_day(day: Str) -> BrowserTab {
-  tab = open_stall()
-  go_to(tab, day)
-  tab
-}
-
-fn takings(tab: BrowserTab) -> Text { tab.texts(css(".takings b")).join("") }
 fn strip_count(tab: BrowserTab) -> Int { tab.count(css(".strip")) }
 
 // The print and length of each strip, top first.
@@ -92,8 +85,7 @@ test "a second press bowls just if it comes after 0.4 seconds, and isn't saved u
   set_time_limit(120s)
   means = each(Means.all)
   (gap, thrown) = each((200ms, 1), (390ms, 1), (410ms, 2))
-  tab = open_stall(is_touch_screen: means == :floor)
-  go_to(tab, "Friday")
+  tab = open_day("Friday", is_touch_screen: means == :floor)
   playing.take_aim(tab, 1, 60, 0)
   press_to_bowl(tab, means)
   wait(gap)
@@ -152,9 +144,7 @@ test "nothing bowls after the last bolt, and the day closes once that has stoppe
 test "a spare bolt can't be thrown while the winning throw plays out" {
   set_time_limit(120s)
   tab = open_stall()
-  for (slot, stand, angle) in [
-    (1, 350, -60), (1, 450, 30), (2, 50, 18), (0, 350, 30), (0, 350, 12),
-  ] {
+  for (slot, stand, angle) in mondays_win {
     let_go(tab, slot, stand, angle)
     wait(600ms)
   }
@@ -253,9 +243,7 @@ test "a day that's hurried has the plans, the end and the take-backs of one that
 test "at night, she can bowl again after her last bolt once its sale has brought more" {
   set_time_limit(120s)
   tab = open_stall()
-  wasted = List.filled(4, `{"slot":0,"stand":50,"angle":-80}`).join(",")
-  tab.store(:local, "wax-prints.day", `{"day":"night","seed":0,"throws":[` + wasted + "]}")
-  tab.reload()
+  reopen_on_nights_last_bolt(tab)
   expect tab.count(css(".bolt")) == 1
   let_go(tab, 0, 150, 50)
   wait(600ms)

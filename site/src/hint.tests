@@ -1,5 +1,5 @@
 import test_tabs { css, wait }
-import ./playing { go_to, on_offer, open_stall, plan_shown, settle, toggle_bolt }
+import ./playing { on_offer, open_day, open_stall, plan_shown, settle, toggle_bolt }
 
 with test_tabs
 
@@ -50,8 +50,7 @@ test "advice is dropped when an offer changes, even if it's still on its way" {
 
 test "she advises for the offers as they stand, and leaves them alone" {
   set_time_limit(120s)
-  tab = open_stall()
-  go_to(tab, "Wednesday")
+  tab = open_day("Wednesday")
   tab.click("Ask Nana Benz")
   wait(1s)
   expect plan_shown(tab).last() == "Total 57,000 F"

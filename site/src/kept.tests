@@ -1,7 +1,9 @@
 import test_tabs { BrowserTab, css, open_tab, wait }
 import ./playing {
-  bowl, day_shown, go_to, on_offer, open_stall, settle, strips, take_aim, toggle_bolt, toggle_strip,
+  bowl, bowl_all, day_shown, go_to, on_offer, open_day, open_stall, settle, strips, take_aim,
+  takings, toggle_bolt, toggle_strip,
 }
+import ./rules/solutions { mondays_win, solution }
 
 with test_tabs
 
@@ -10,12 +12,8 @@ fn take_back(tab: BrowserTab) { tab.click("Take back the throw") }
 
 test "the page reopens on a kept day, whose throws can be taken back one by one" {
   set_time_limit(120s)
-  tab = open_stall()
-  go_to(tab, "Friday")
-  for (slot, stand, angle) in [(0, 350, 48), (1, 350, 48), (2, 350, -42)] {
-    bowl(tab, slot, stand, angle)
-  }
-
+  tab = open_day("Friday")
+  bowl_all(tab, solution(:friday)[..3])
   left = tab.screen()
   tab.reload()
   expect tab.screen() == left and day_and_takings(tab) == ["Friday", "32,000 F"]
@@ -43,8 +41,7 @@ test "the page reopens on a kept day, whose throws can be taken back one by one"
 test "a throw that's left at any point of a chain comes back finished, with each sale made once" {
   set_time_limit(120s)
   (time, takings_so_far) = each((0s, "0 F"), (2s, "0 F"), (4s, "14,000 F"), (6s, "33,000 F"))
-  tab = open_stall()
-  go_to(tab, "Wednesday")
+  tab = open_day("Wednesday")
   take_aim(tab, 1, 450, -42)
   tab.set_frame_rate(4)
   tab.click("Bowl")
@@ -60,8 +57,7 @@ test "a throw that's left at any point of a chain comes back finished, with each
 
 test "a night keeps its deal, until it's packed up" {
   set_time_limit(120s)
-  tab = open_stall()
-  go_to(tab, "Night market")
+  tab = open_day("Night market")
   dusk = day_shown(tab)
   bowl(tab, 1, 300, 20)
   bowl(tab, 2, 600, -35)
@@ -253,8 +249,7 @@ test "only a throw, taking one back, or an offer on or packing up a begun day ch
 
 test "a day that's reloaded after every throw plays to its end as one that never was" {
   set_time_limit(5m)
-  tab = open_stall()
-  go_to(tab, each("Wednesday", "Night market"))
+  tab = open_day(each("Wednesday", "Night market"))
   aims = [(1, 450, -42), (2, 50, 60), (2, 250, 42), (0, 750, -48), (1, 550, 30)]
   var played = List<(Int, Int, Int, Text)>()
   while tab.count(css(".closing")) == 0 {
@@ -264,7 +259,7 @@ test "a day that's reloaded after every throw plays to its end as one that never
     played.push((slot, stand, angle, tab.screen()))
   }
 
-  expect tab.texts(css(".takings b")) != ["0 F"]
+  expect takings(tab) != "0 F"
   tab.press("escape")
   tab.click("Start the day over")
   for (slot, stand, angle, screen) in played {
@@ -277,10 +272,7 @@ test "a day that's reloaded after every throw plays to its end as one that never
 test "two tabs that end one kept day at once are each paid once, and the better result stands" {
   set_time_limit(120s)
   winner = open_stall()
-  for (slot, stand, angle) in [(1, 350, -60), (1, 450, 30), (2, 50, 18), (0, 350, 30)] {
-    bowl(winner, slot, stand, angle)
-  }
-
+  bowl_all(winner, mondays_win[..4])
   loser = open_tab("/")
   for _ in 0..2 { bowl(loser, 0, 715, 0) }
 

@@ -1,8 +1,8 @@
 // That the controls keep still, and stay in the window.
 import test_tabs { BoundingBox, BrowserTab, becomes_true, css, wait }
 import ./playing {
-  go_to, let_go, open_pile, open_stall, out_of_sight, pile_shown, settle, show_long_figures,
-  take_aim, toggle_bolt,
+  let_go, open_day, open_pile, open_stall, out_of_sight, pile_shown, reopen_on_nights_last_bolt,
+  settle, show_long_figures, take_aim, takings, toggle_bolt,
 }
 
 with test_tabs
@@ -12,22 +12,12 @@ fn places(tab: BrowserTab) -> List<BoundingBox> {
   tab.bounding_boxes(css("#stage, .at-hand, .controls button"))
 }
 
-fn takings(tab: BrowserTab) -> Text { tab.texts(css(".takings b")).join("") }
-
-fn open_wednesday(width: Int, height: Int, is_touch_screen: Bool = false) -> BrowserTab {
-  tab = open_stall(is_touch_screen: is_touch_screen)
-  tab.resize(width, height)
-  tab.set_frame_rate(10)
-  go_to(tab, "Wednesday")
-  tab
-}
-
 const reported_windows = [(900, 800), (390, 800), (320, 568)]
 
 test "a chain of sales and its news move no control" {
   set_time_limit(120s)
-  (width, height) = each(reported_windows)
-  tab = open_wednesday(width, height)
+  tab = open_day("Wednesday", window: each(reported_windows))
+  tab.set_frame_rate(10)
   take_aim(tab, 1, 450, -42)
   tab.focus("Bowl")
   before = places(tab)
@@ -44,8 +34,8 @@ test "a chain of sales and its news move no control" {
 
 test "a press on Bowl that's held while a sale is paid throws the bolt" {
   set_time_limit(120s)
-  (width, height) = each(reported_windows)
-  tab = open_wednesday(width, height)
+  tab = open_day("Wednesday", window: each(reported_windows))
+  tab.set_frame_rate(10)
   let_go(tab, 1, 450, -42)
   take_aim(tab, 2, 50, 60)
   expect becomes_true(5s, () => tab.count(css(".buying")) == 1)
@@ -83,9 +73,7 @@ test "the controls have one place in each window, whatever the takings, the news
   expect places_in_every_window(tab) == at_first
 
   // No bolt at hand, no plan and no news.
-  wasted = List.filled(4, `{"slot":0,"stand":50,"angle":-80}`).join(",")
-  tab.store(:local, "wax-prints.day", `{"day":"night","seed":0,"throws":[` + wasted + "]}")
-  tab.reload()
+  reopen_on_nights_last_bolt(tab)
   let_go(tab, 0, 150, 50)
   expect tab.count(css(".bolt")) == 0 and places_in_every_window(tab) == at_first
 }
@@ -94,8 +82,8 @@ test "the controls have one place in each window, whatever the takings, the news
 // customer's card. It's played by keys, since a test's click scrolls to its target.
 test "nothing moves the controls all day, though the pile is open and the page is scrolled down" {
   set_time_limit(10m)
-  (width, height) = each((320, 568), (390, 800), (568, 320), (844, 390), (900, 520), (1280, 800))
-  tab = open_wednesday(width, height)
+  window = each((320, 568), (390, 800), (568, 320), (844, 390), (900, 520), (1280, 800))
+  tab = open_day("Wednesday", window: window)
   tab.set_frame_rate(4)
   take_aim(tab, 1, 450, -42)
   open_pile(tab)
@@ -124,7 +112,8 @@ test "nothing moves the controls all day, though the pile is open and the page i
 test "a short upright phone shows all that a throw needs, before a chain and after it" {
   set_time_limit(5m)
   (width, height) = each((360, 550), (375, 553), (360, 640), (390, 664))
-  tab = open_wednesday(width, height, is_touch_screen: true)
+  tab = open_day("Wednesday", window: (width, height), is_touch_screen: true)
+  tab.set_frame_rate(10)
   take_aim(tab, 1, 450, -42)
   tab.scroll_by(css(".at-hand"), 0.0, -5000.0)
   wait(1s)
@@ -151,7 +140,8 @@ fn room_round_icons(tab: BrowserTab) -> F64 {
 }
 
 test "the icon of a bolt's Offer button is clear of its edges on a sideways phone" {
-  expect room_round_icons(open_wednesday(844, 390, is_touch_screen: true)) >= 4.0
+  tab = open_day("Wednesday", window: (844, 390), is_touch_screen: true)
+  expect room_round_icons(tab) >= 4.0
 }
 
 test "a bolt's Offer icon has room at any width, whether or not the bolt is on offer" {

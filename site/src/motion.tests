@@ -1,5 +1,5 @@
 import test_tabs { BrowserTab, becomes_true, css, wait }
-import ./playing { bowl, open_stall, settle, strips, take_aim }
+import ./playing { bowl, open_stall, settle, strips, take_aim, takings }
 
 with test_tabs
 
@@ -42,8 +42,8 @@ test "a sold strip is rolled up from under later cloth, and is paid for once it'
   expect tab.texts(css(".buying h3")) == ["Ayélé Scarlet Fish"]
   wait(1100ms)
   expect 0.0 < width_of(tab, ".strip:first-child > :first-child .cloth") < 600.0
-  expect strips(tab, "width")[1..] == ["600", "500"] and tab.texts(css(".takings b")) == ["0 F"]
+  expect strips(tab, "width")[1..] == ["600", "500"] and takings(tab) == "0 F"
   settle(tab)
   expect strips(tab, "width") == ["600", "500"] and tab.count(css(".buying, .price-tag")) == 0
-  expect tab.texts(css(".takings b")) == ["12,000 F"]
+  expect takings(tab) == "12,000 F"
 }

@@ -1,5 +1,9 @@
 // Steps and questions that the page's tests share.
+import json
 import test_tabs { BrowserTab, css, open_blank_tab, wait }
+import ./rules/days { Day }
+import ./rules/diary { Diary, Entry }
+import ./rules/solutions { Throw, solution }
 
 // A test that makes a sound has to run in Chromium, which is slower. A touch screen gets
 // larger controls.
@@ -10,6 +14,26 @@ pub fn open_stall(is_touch_screen: Bool = false) -> BrowserTab {
   tab.visit("/")
   tab
 }
+
+// The window is a width and a height in pixels.
+pub fn open_day(day: Str, window: (Int, Int)? = none, is_touch_screen: Bool = false) -> BrowserTab {
+  tab = open_stall(is_touch_screen: is_touch_screen)
+  if window is some((width, height)) { tab.resize(width, height) }
+  go_to(tab, day)
+  tab
+}
+
+// Sets a scene without playing it, by reloading on a kept day. A night has the deal of seed 0.
+pub fn reopen_after(tab: BrowserTab, day: Day, throws: [Throw]) {
+  entries =
+    throws.map(((slot, stand, angle)) => Entry { slot, stand: F64(stand), angle: F64(angle) })
+  diary = Diary { day, seed: day.seed else 0, throws: entries }
+  tab.store(:local, "wax-prints.day", json.encode(diary))
+  tab.reload()
+}
+
+// Leaves one bolt at hand, which (0, 150, 50) sells.
+pub fn reopen_on_nights_last_bolt(tab: BrowserTab) { reopen_after(tab, :night, [(0, 50, -80); 4]) }
 
 pub fn go_to(tab: BrowserTab, day: Str) {
   tab.click(css(".day-picker"))
@@ -36,11 +60,17 @@ pub fn bowl(tab: BrowserTab, slot: Int, stand: Int, angle: Int) {
   settle(tab)
 }
 
+pub fn bowl_all(tab: BrowserTab, throws: [Throw]) {
+  for (slot, stand, angle) in throws { bowl(tab, slot, stand, angle) }
+}
+
 // Waits for a throw, and for any sales that follow it.
 pub fn settle(tab: BrowserTab) {
   tab.set_frame_rate(4)
   wait(20s)
 }
+
+pub fn takings(tab: BrowserTab) -> Text { tab.texts(css(".takings b")).join("") }
 
 // An attribute of the first panel of each strip, from the floor up.
 pub fn strips(tab: BrowserTab, attribute: Str) -> List<Text> {
@@ -144,12 +174,7 @@ pub fn out_of_sight(tab: BrowserTab, width: Int, height: Int) -> List<Text> {
 // Brings the takings to six digits, and gives a customer figures as long as they can be.
 pub fn show_long_figures(tab: BrowserTab) {
   go_to(tab, "Friday")
-  throws = [
-    (0, 350, 48), (1, 350, 48), (2, 350, -42), (0, 250, -30), (2, 150, 42), (2, 350, -42),
-    (2, 350, 48),
-  ]
-  for (slot, stand, angle) in throws { bowl(tab, slot, stand, angle) }
-
+  bowl_all(tab, solution(:friday)[..7])
   take_aim(tab, 0, 250, 48)
   expect tab.texts(css(".takings b, .figures"))[..2] == ["136,000 F", "11.8 of 14 m² → 14.2 ✓"]
 }

@@ -1,14 +1,8 @@
 import test_tabs { BrowserTab, css, wait }
-import ./playing { bowl, go_to, open_stall }
+import ./playing { bowl, bowl_all, open_stall }
+import ./rules/solutions { mondays_win }
 
 with test_tabs
-
-// After these, (0, 350, 12) wins three stars and 65,000 F.
-fn come_close_to_winning(tab: BrowserTab) {
-  for (slot, stand, angle) in [(1, 350, -60), (1, 450, 30), (2, 50, 18), (0, 350, 30)] {
-    bowl(tab, slot, stand, angle)
-  }
-}
 
 // Chromium lets a site keep this many characters, in its keys and their values together.
 const quota = 5 * 1024 * 1024
@@ -29,9 +23,9 @@ test "a result is kept in the room that its ended day leaves" {
 
   // This needs Chromium, and only its storage has a size.
   _ = tab.bounding_box(css("#stage"))
-  come_close_to_winning(tab)
+  bowl_all(tab, mondays_win[..4])
   fill_storage(tab)
-  bowl(tab, 0, 350, 12)
+  bowl_all(tab, mondays_win[4..])
   tab.reload()
   expect tab.browser_messages() == [] and tab.texts(css(".day-picker")) == ["Tuesday"]
   expect mondays_stars(tab) == "3 of 3 stars"
@@ -40,9 +34,9 @@ test "a result is kept in the room that its ended day leaves" {
 test "if a result can't be saved, the results say so, and the browser asks before a reload" {
   set_time_limit(120s)
   tab = open_stall()
-  come_close_to_winning(tab)
+  bowl_all(tab, mondays_win[..4])
   tab.set_storage_full(true)
-  bowl(tab, 0, 350, 12)
+  bowl_all(tab, mondays_win[4..])
   expect tab.texts(css(".closing dd.total")) == ["65,000 F"]
   expect tab.name_of(css(".rating .stars")) == "3 of 3 stars"
   expect tab.has_text(css(".closing"), "This result couldn't be saved")
@@ -72,9 +66,9 @@ test "whatever follows a result that wasn't saved, the browser asks just while i
   (sequel, has_room, other_tab_saves) = (each(Sequel.all), each(true, false), each(true, false))
   tab = open_stall()
   store_results(tab, [fridays])
-  come_close_to_winning(tab)
+  bowl_all(tab, mondays_win[..4])
   tab.set_storage_full(true)
-  bowl(tab, 0, 350, 12)
+  bowl_all(tab, mondays_win[4..])
   tab.set_storage_full(false)
   if other_tab_saves {
     store_results(tab, [fridays, `"saturday":{"stars":1,"takings":2}`])
@@ -90,7 +84,7 @@ test "whatever follows a result that wasn't saved, the browser asks just while i
   }
 
   wait(1s)
-  if sequel == :win_it_again { bowl(tab, 0, 350, 12) }
+  if sequel == :win_it_again { bowl_all(tab, mondays_win[4..]) }
   if sequel == :start_tuesday { bowl(tab, 0, 715, 0) }
   if sequel is :lose_it_again | :end_tuesday { lose_the_day(tab) }
   is_kept = has_room and sequel is :win_it_again | :lose_it_again | :end_tuesday

@@ -1,14 +1,8 @@
-import json
 import test_tabs { BoundingBox, BrowserTab, css, wait }
-import ../playing { bowl, go_to, open_stall, settle, take_aim }
+import ../playing { bowl, bowl_all, go_to, open_day, open_stall, reopen_after, settle, take_aim }
+import ../rules/solutions { mondays_win, solution }
 
 with test_tabs
-
-const winning_throws = [(1, 350, -60), (1, 450, 30), (2, 50, 18), (0, 350, 30), (0, 350, 12)]
-
-fn win_monday(tab: BrowserTab) {
-  for (slot, stand, angle) in winning_throws { bowl(tab, slot, stand, angle) }
-}
 
 // Makes one sale, and then wastes the other six bolts on a basket.
 fn lose_monday(tab: BrowserTab) {
@@ -18,7 +12,7 @@ fn lose_monday(tab: BrowserTab) {
 
 test "a day that's won is added up, and leads on to the next" {
   tab = open_stall()
-  win_monday(tab)
+  bowl_all(tab, mondays_win)
 
   // Strips of 6, 6, 7 and 6 m were sold, two of them on one throw, and two bolts are left.
   expect tab.texts(css(".closing dd"))
@@ -43,7 +37,7 @@ test "a day ends when the bolts run out, and its last throw can be taken back" {
 
 test "the best result outlasts a reload and a worse day" {
   tab = open_stall()
-  win_monday(tab)
+  bowl_all(tab, mondays_win)
   tab.reload()
   expect tab.texts(css(".day-picker")) == ["Tuesday"]
   go_to(tab, "Monday")
@@ -59,7 +53,7 @@ test "a better result replaces the one that's saved, and leaves the other days' 
   tab = open_stall()
   by_day = `{"monday":{"stars":1,"takings":24000},"friday":{"stars":2,"takings":1}}`
   tab.store(:local, "wax-prints.records", `{"by_day":` + by_day + `}`)
-  win_monday(tab)
+  bowl_all(tab, mondays_win)
   expect tab.texts(css(".closing dd.muted")) == ["65,000 F"]
   tab.click("Play again")
   tab.click(css(".day-picker"))
@@ -68,7 +62,7 @@ test "a better result replaces the one that's saved, and leaves the other days' 
 
 test "a spare bolt can't be thrown once everybody is served" {
   tab = open_stall()
-  win_monday(tab)
+  bowl_all(tab, mondays_win)
   tab.press("escape")
   tab.press_in(css("#stage"), "up")
   expect tab.texts(css(".bolt")) == ["6 m", "5 m"]
@@ -76,8 +70,7 @@ test "a spare bolt can't be thrown once everybody is served" {
 
 test "a win is kept though the player looks at another tab while the last bolt rolls" {
   tab = open_stall()
-  for (slot, stand, angle) in winning_throws[..4] { bowl(tab, slot, stand, angle) }
-
+  bowl_all(tab, mondays_win[..4])
   take_aim(tab, 0, 350, 12)
   tab.click("Bowl")
   tab.hide()
@@ -88,11 +81,8 @@ test "a win is kept though the player looks at another tab while the last bolt r
 
 test "the result that's saved is for the bolt that was thrown, though it wasn't the first at hand" {
   set_time_limit(120s)
-  tab = open_stall()
-  go_to(tab, "Wednesday")
-  throws = [(1, 450, -42), (2, 50, 60), (2, 250, 42), (2, 750, -48), (1, 750, -54), (1, 550, -48)]
-  for (slot, stand, angle) in throws { bowl(tab, slot, stand, angle) }
-
+  tab = open_day("Wednesday")
+  bowl_all(tab, solution(:wednesday)[..6])
   take_aim(tab, 1, 750, -54)
   tab.click("Bowl")
   wait(300ms)
@@ -106,12 +96,11 @@ test "however a day ends, its result is saved as the last bolt is thrown, and no
   set_time_limit(120s)
 
   // These throws win Monday, and run out of bolts on the other two.
-  tab = open_stall()
-  go_to(tab, each("Monday", "Wednesday", "Night market"))
+  tab = open_day(each("Monday", "Wednesday", "Night market"))
   var throws = 0
   while tab.count(css(".closing")) == 0 {
     expect tab.stored(:local, "wax-prints.records") is none
-    (slot, stand, angle) = winning_throws[throws % 5]
+    (slot, stand, angle) = mondays_win[throws % 5]
     take_aim(tab, min(slot, tab.count(css(".bolt")) - 1), stand, angle)
     tab.click("Bowl")
     saved_at_once = tab.stored(:local, "wax-prints.records")
@@ -120,8 +109,8 @@ test "however a day ends, its result is saved as the last bolt is thrown, and no
     throws += 1
   }
 
-  [_, _, _, takings, best] = tab.texts(css(".closing dd")) else panic("there's a best result")
-  expect best == takings
+  [_, _, _, total, best] = tab.texts(css(".closing dd")) else panic("there's a best result")
+  expect best == total
 }
 
 test "the page opens on the first day that has fewer than two stars" {
@@ -146,7 +135,7 @@ fn is_within(part: BoundingBox, whole: BoundingBox) -> Bool {
 test "on a phone held sideways, the results open with the stars, the heading and the choices in view" {
   set_time_limit(5m)
   tab = open_stall(is_touch_screen: true)
-  win_monday(tab)
+  bowl_all(tab, mondays_win)
   for (width, height) in [(844, 390), (667, 375), (568, 320)] {
     tab.resize(width, height)
     tab.click("Take back a throw")
@@ -168,19 +157,10 @@ test "on a phone held sideways, the results open with the stars, the heading and
 
 test "results that are too long for the window open at their top too" {
   set_time_limit(120s)
-  throws = [
-    (1, 750, -66), (0, 250, 48), (2, 50, 42), (2, 350, 36), (2, 250, 48), (2, 750, -66),
-    (0, 50, 24), (0, 750, -66), (2, 50, 66), (1, 350, 42), (2, 450, 36), (0, 350, 42),
-  ].map(((slot, stand, angle)) => json.fill(`{"slot":?,"stand":?,"angle":?}`, slot, stand, angle))
   tab = open_stall(is_touch_screen: true)
   tab.resize(568, 320)
-  tab.store(
-    :local,
-    "wax-prints.day",
-    `{"day":"saturday","seed":1,"throws":[` + throws.join(",") + "]}",
-  )
-  tab.reload()
-  bowl(tab, 2, 250, 48)
+  reopen_after(tab, :saturday, solution(:saturday)[..12])
+  bowl_all(tab, solution(:saturday)[12..])
   expect tab.bounding_box(css(".closing")).height > tab.bounding_box(css("dialog")).height
   expect is_within(tab.bounding_box(css(".rating")), tab.bounding_box(css("dialog")))
 }

@@ -1,11 +1,10 @@
 import test_tabs { BrowserTab, becomes_true, css }
-import ../playing { bowl, go_to, open_stall, settle, strips }
+import ../playing { bowl, open_day, open_stall, settle, strips }
 
 with test_tabs
 
 test "a throw can be made and taken back with keys alone, straight after choosing a day" {
-  tab = open_stall()
-  go_to(tab, "Tuesday")
+  tab = open_day("Tuesday")
   for key in ["3", "left", "left", "left", "right", "d", "d", "a", "up"] { tab.press(key) }
 
   expect tab.value("Aim") == "-3" and tab.value("Walk") == "415"
@@ -47,8 +46,7 @@ test "the arrow keys move a slider that has the focus, and don't bowl" {
 }
 
 test "the arrow keys scroll to the bolts that don't fit in their row" {
-  tab = open_stall()
-  go_to(tab, "Saturday")
+  tab = open_day("Saturday")
   last_bolt = css("[aria-label='Next up'] li:last-child")
   before = tab.bounding_box(last_bolt).x
   tab.press_in(css(".slot:last-child .offer"), "tab")
@@ -60,8 +58,7 @@ test "wherever Tab stops, an arrow key aims unless that control has a use for it
   set_time_limit(120s)
 
   // One of these has too many bolts for their row, and the other too many customers.
-  tab = open_stall()
-  go_to(tab, each("Saturday", "Night market"))
+  tab = open_day(each("Saturday", "Night market"))
   tab.focus(css(".day-picker"))
   var sliders_and_rows = 0
   while not tab.is_focused("Bowl") {

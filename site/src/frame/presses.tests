@@ -1,5 +1,7 @@
 import test_tabs { BrowserTab, css, open_tab, wait }
-import ../playing { bowl, day_shown, go_to, let_go, open_stall, settle, take_aim }
+import ../playing {
+  bowl, day_shown, go_to, let_go, open_day, open_stall, reopen_after, settle, take_aim,
+}
 
 with test_tabs
 
@@ -13,8 +15,7 @@ fn click_here(tab: BrowserTab) {
 
 test "a double press on the day's last bolt leaves the results up, and the throws to take back" {
   set_time_limit(120s)
-  tab = open_stall()
-  go_to(tab, "Saturday")
+  tab = open_day("Saturday")
   tab.set_frame_rate(20)
   for _ in 0..15 {
     let_go(tab, 0, 700, 0)
@@ -84,9 +85,7 @@ fn has_results(tab: BrowserTab) -> Bool { tab.count(css(".closing")) == 1 }
 
 // Saturday with one bolt left, which a basket is about to stop within 0.35 seconds.
 fn load_last_bolt(tab: BrowserTab) {
-  throws = List.filled(15, `{"slot":0,"stand":700,"angle":0}`).join(",")
-  tab.store(:local, "wax-prints.day", `{"day":"saturday","seed":1,"throws":[` + throws + "]}")
-  tab.reload()
+  reopen_after(tab, :saturday, [(0, 700, 0); 15])
   tab.set_frame_rate(20)
 }
 

@@ -1,6 +1,7 @@
 import test_tabs { css, wait }
-import ../playing { bowl, day_shown, go_to, open_stall, settle, strips, take_aim }
+import ../playing { bowl, day_shown, open_day, open_stall, settle, strips, take_aim, takings }
 import ../rules/days { Day }
+import ../rules/solutions { mondays_win }
 
 with test_tabs
 
@@ -20,7 +21,7 @@ test "a throw can be taken back while it rolls, while it's being sold, or afterw
 test "every throw of a day can be taken back, from the last to the first" {
   tab = open_stall()
   var screens = List<Text>()
-  for (slot, stand, angle) in [(1, 350, -60), (1, 450, 30), (2, 50, 18)] {
+  for (slot, stand, angle) in mondays_win[..3] {
     take_aim(tab, slot, stand, angle)
     screens.push(tab.texts(css(".takings, main")).join("\n"))
     bowl(tab, slot, stand, angle)
@@ -38,16 +39,15 @@ test "starting over brings back the morning's floor, and the day can be played a
   bowl(tab, 0, 715, 0)
   tab.click("Start the day over")
   tab.click("Start over")
-  expect tab.texts(css(".takings b")) == ["0 F"] and strips(tab, "width") == ["600", "600"]
+  expect takings(tab) == "0 F" and strips(tab, "width") == ["600", "600"]
   expect tab.is_disabled("Take back the throw")
   bowl(tab, 0, 400, 0)
-  expect tab.texts(css(".takings b")) == ["12,000 F"]
+  expect takings(tab) == "12,000 F"
 }
 
 test "starting any day over brings back what it began with, and so a night keeps its deal" {
   set_time_limit(120s)
-  tab = open_stall()
-  go_to(tab, each(Day.all).title)
+  tab = open_day(each(Day.all).title)
   morning = day_shown(tab)
   bowl(tab, 1, 300, 20)
   expect day_shown(tab) != morning

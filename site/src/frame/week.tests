@@ -1,11 +1,10 @@
 import test_tabs { css }
-import ../playing { bowl, go_to, open_stall, settle }
+import ../playing { bowl, go_to, open_day, open_stall, settle, takings }
 
 with test_tabs
 
 test "another day brings its own floor, prints and target" {
-  tab = open_stall()
-  go_to(tab, "Thursday")
+  tab = open_day("Thursday")
   expect tab.count(css(".basket")) == 6 and tab.count(css(".strip")) == 0
   expect tab.texts(css(".customer small")) == ["Emerald Swallows", "Violet Fish", "Scarlet Cowries"]
   expect tab.texts(css(".takings")) == ["Takings 0 F of 100,000 F"]
@@ -26,12 +25,11 @@ test "a throw doesn't follow the player into another day" {
   go_to(tab, "Tuesday")
   tab.click("Go to Tuesday")
   settle(tab)
-  expect tab.count(css(".strip")) == 0 and tab.texts(css(".takings b")) == ["0 F"]
+  expect tab.count(css(".strip")) == 0 and takings(tab) == "0 F"
 }
 
 test "the night market is dealt afresh on each visit" {
-  tab = open_stall()
-  go_to(tab, "Night market")
+  tab = open_day("Night market")
   first_night = tab.screen()
   go_to(tab, "Monday")
   go_to(tab, "Night market")
@@ -47,7 +45,7 @@ test "the browser asks before a reload loses a day that couldn't be saved" {
   expect tab.browser_messages() == ["Leave site?"]
 
   // It doesn't reopen after the first throw, which would give back the second bolt.
-  expect tab.texts(css(".takings b")) == ["0 F"] and tab.is_disabled("Take back the throw")
+  expect takings(tab) == "0 F" and tab.is_disabled("Take back the throw")
 }
 
 test "once there's room again, the next throw saves the whole day, and the browser doesn't ask" {

@@ -1,6 +1,7 @@
 import ./market { Lot }
+import ./solutions { Throw, mondays_win }
 
-fn entries(throws: [(Int, Int, Int)]) -> List<Entry> {
+fn entries(throws: [Throw]) -> List<Entry> {
   throws.map(((slot, stand, angle)) => Entry { slot, stand: F64(stand), angle: F64(angle) })
 }
 
@@ -116,8 +117,7 @@ test "a bolt can't be thrown from a place at hand that has emptied" {
 
 test "a day that hasn't begun, has ended, or goes on past its end isn't under way" {
   // The fifth throw serves the last customer, and leaves two bolts.
-  throws =
-    entries([(1, 350, -60), (1, 450, 30), (2, 50, 18), (0, 350, 30), (0, 350, 12), (0, 400, 0)])
+  throws = entries(mondays_win + [(0, 400, 0)])
   made = each(0..=6)
   diary = Diary { day: :monday, seed: 9, throws: throws[..made] }
   expect (diary.replay() is not none) == (1 <= made <= 4)

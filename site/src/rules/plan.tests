@@ -1,6 +1,7 @@
 import ./days { Day }
+import ./solutions { Throw, mondays_win }
 
-fn after_throws(day: Day, throws: [(Int, Int, Int)]) -> Market {
+fn after_throws(day: Day, throws: [Throw]) -> Market {
   var market = day.open(0)
   for (slot, stand, angle) in throws { market.play(slot, Aim(F64(stand), F64(angle))) }
   market
@@ -25,7 +26,7 @@ test "a plan leaves out the sales that have been made already" {
 }
 
 test "a plan that serves the last customer counts the spare bolts" {
-  market = after_throws(:monday, [(1, 350, -60), (1, 450, 30), (2, 50, 18), (0, 350, 30)])
+  market = after_throws(:monday, mondays_win[..4])
   plan = Plan(market, 0, Aim(350.0, 12.0))
   expect summary(plan) == [(3, 5, 12_000, 0)] and plan.spare_bolts == 2 and plan.total == 22_000
 }

@@ -1,5 +1,7 @@
 import test_tabs { BrowserTab, css, wait }
-import ../playing { go_to, let_go, open_stall, plan_shown, settle, strips, take_aim, ticked }
+import ../playing {
+  let_go, open_day, open_stall, plan_shown, settle, strips, take_aim, takings, ticked,
+}
 import ../rules/model { Lie }
 import ./drawing { drawn_at, patches, spots }
 
@@ -8,8 +10,7 @@ with test_tabs
 test "the guide has the print where cloth would lie face up, and is dark where it wouldn't" {
   // These fold four times, three times over themselves, and not at all because of a basket.
   (stand, angle, length) = each((350, 48, 1800.0), (400, 0, 1800.0), (230, 0, 268.0))
-  tab = open_stall()
-  go_to(tab, "Friday")
+  tab = open_day("Friday")
   take_aim(tab, 2, stand, angle)
   guide = patches(tab, ".guide", "rect")
   lie = Lie { stand: F64(stand), angle: F64(angle), length }
@@ -32,8 +33,7 @@ fn is_back(tab: BrowserTab) -> Bool {
 
 // This bolt rolls for over two seconds, and sells nothing.
 fn start_a_long_roll() -> BrowserTab {
-  tab = open_stall()
-  go_to(tab, "Friday")
+  tab = open_day("Friday")
   let_go(tab, 1, 60, 0)
   tab
 }
@@ -101,8 +101,7 @@ test "a press on the floor that begins within 0.4 seconds bowls if it's let go a
 }
 
 test "a throw that's aimed during another makes the sale that its plan gave" {
-  tab = open_stall()
-  go_to(tab, "Tuesday")
+  tab = open_day("Tuesday")
   let_go(tab, 1, 100, 0)
   wait(600ms)
   take_aim(tab, 0, 450, 36)
@@ -110,7 +109,7 @@ test "a throw that's aimed during another makes the sale that its plan gave" {
   tab.click("Bowl")
   settle(tab)
   expect tab.texts(css(".commentary")) == ["Dédé bought 11 m for 22,000 F."]
-  expect tab.texts(css(".takings b")) == ["22,000 F"]
+  expect takings(tab) == "22,000 F"
   expect strips(tab, "width") == ["900"] and strips(tab, "fill") == ["url(#face-1)"]
 }
 

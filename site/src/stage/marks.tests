@@ -1,5 +1,5 @@
 import test_tabs { BrowserTab, css }
-import ../playing { go_to, open_stall, settle, take_aim, toggle_bolt, toggle_strip }
+import ../playing { open_day, open_stall, settle, take_aim, toggle_bolt, toggle_strip }
 import ../rules/model { Lie }
 import ./drawing { is_label_on, is_outline_of }
 
@@ -18,8 +18,7 @@ fn expect_planned(tab: BrowserTab, strips: [Lie]) {
 }
 
 test "each strip that would go is outlined whole, with its sale's number" {
-  tab = open_stall()
-  go_to(tab, "Wednesday")
+  tab = open_day("Wednesday")
   expect_planned(tab, [])
   take_aim(tab, 1, 450, -42)
   records = Lie { stand: 205.0, angle: 43.0, length: 700.0 }
@@ -31,15 +30,13 @@ test "each strip that would go is outlined whole, with its sale's number" {
 }
 
 test "the strip that's about to be thrown is outlined if it would go, folds and all" {
-  tab = open_stall()
-  go_to(tab, "Friday")
+  tab = open_day("Friday")
   take_aim(tab, 0, 350, 48)
   expect_planned(tab, [Lie { stand: 350.0, angle: 48.0, length: 1600.0 }])
 }
 
 test "an offered bolt's own strip is outlined in place of the old one" {
-  tab = open_stall()
-  go_to(tab, "Wednesday")
+  tab = open_day("Wednesday")
   toggle_bolt(tab, 1)
   take_aim(tab, 1, 450, -42)
   expect_planned(tab, [Lie { stand: 450.0, angle: -42.0, length: 600.0 }])

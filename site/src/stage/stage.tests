@@ -1,5 +1,5 @@
 import test_tabs { BrowserTab, becomes_true, css, wait }
-import ../playing { bowl, go_to, open_stall, take_aim }
+import ../playing { bowl, bowl_all, open_day, open_stall, take_aim }
 import ../rules/model { Lie }
 import ../rules/vector { Vector }
 import ./drawing { Patch, drawn_at, due_at, patches, spots }
@@ -31,15 +31,10 @@ const friday_strips = [
   (1, Lie { stand: 230.0, angle: 0.0, length: 268.0 }),
 ]
 
-fn lay_friday_strips(tab: BrowserTab) {
-  for (slot, stand, angle) in [(2, 350, 48), (0, 350, -42), (0, 230, 0)] {
-    bowl(tab, slot, stand, angle)
-  }
-}
+fn lay_friday_strips(tab: BrowserTab) { bowl_all(tab, [(2, 350, 48), (0, 350, -42), (0, 230, 0)]) }
 
 test "the right side of the right strip is drawn at every spot, and that's what customers count" {
-  tab = open_stall()
-  go_to(tab, "Friday")
+  tab = open_day("Friday")
   lay_friday_strips(tab)
   cloth = drawn_cloth(tab)
   for spot in spots() { expect drawn_at(cloth, spot) == due_at(friday_strips, spot) }
@@ -51,8 +46,7 @@ test "the right side of the right strip is drawn at every spot, and that's what 
 // mouse.
 test "the browser puts the cloth there too, and none of it beyond the walls" {
   set_time_limit(120s)
-  tab = open_stall()
-  go_to(tab, "Friday")
+  tab = open_day("Friday")
   lay_friday_strips(tab)
 
   // No guide gets in the way during a throw, and this one goes nowhere while the test doesn't wait.
@@ -109,8 +103,7 @@ test "a back is its print under a pale wash, which a face hasn't got" {
 }
 
 test "customers count what's drawn while a bolt rolls" {
-  tab = open_stall()
-  go_to(tab, "Friday")
+  tab = open_day("Friday")
   bowl(tab, 0, 350, -42)
   take_aim(tab, 1, 350, 48)
   tab.set_frame_rate(4)

@@ -1,5 +1,6 @@
 import test_tabs { css }
-import ../playing { bowl, open_stall }
+import ../playing { bowl, bowl_all, open_stall }
+import ../rules/solutions { mondays_win }
 
 test "it gives the day's lesson, and then says how each throw ended" with test_tabs {
   tab = open_stall()
@@ -14,8 +15,7 @@ test "it gives the day's lesson, and then says how each throw ended" with test_t
 
 test "it reports every sale of a chain" with test_tabs {
   tab = open_stall()
-  bowl(tab, 1, 350, -60)
-  bowl(tab, 1, 450, 30)
+  bowl_all(tab, mondays_win[..2])
   expect tab.texts(css(".commentary")) == [
     "Akou bought 6 m for 12,000 F. Ayélé bought 6 m for 12,000 F, with a chain bonus of 5,000 F.",
   ]

@@ -1,5 +1,8 @@
 import test_tabs { BrowserTab, css }
-import ../playing { bowl, faces, fills, first_words, go_to, open_stall, strips, take_aim, ticked }
+import ../playing {
+  bowl, bowl_all, faces, fills, first_words, open_day, open_stall, strips, take_aim, takings,
+  ticked,
+}
 import ../rules/aim { Aim }
 import ../rules/days { Day }
 
@@ -56,8 +59,7 @@ test "a tick, a smile and a full bar promise a sale at just enough, and not at o
 }
 
 test "every customer's forecast comes true when long bolts fold over each other" {
-  tab = open_stall()
-  go_to(tab, "Friday")
+  tab = open_day("Friday")
   bowl(tab, 0, 350, -42)
   bowl(tab, 0, 400, 0)
   take_aim(tab, 0, 350, 48)
@@ -72,7 +74,7 @@ test "a sale takes one strip, pays by the meter, and uncovers what was beneath" 
   bowl(tab, 0, 400, 0)
   expect strips(tab, "fill") == ["url(#face-1)", "url(#face-2)"]
   expect tab.texts(css(".seen")) == ["4.5 of 7 m²", "5.4 of 8 m²", "0 of 8 m²"]
-  expect tab.texts(css(".takings b")) == ["12,000 F"]
+  expect takings(tab) == "12,000 F"
 }
 
 test "a customer who steps up wears her own print" {
@@ -117,10 +119,7 @@ test "of those who'd see enough, just the ones who go on to buy get a tick and a
 
   // This leaves Ama and Elom both within one bolt of enough saffron.
   tab = open_stall()
-  for (slot, stand, angle) in [(0, 100, -60), (1, 330, 11), (1, 300, -45), (0, 180, 44)] {
-    bowl(tab, slot, stand, angle)
-  }
-
+  bowl_all(tab, [(0, 100, -60), (1, 330, 11), (1, 300, -45), (0, 180, 44)])
   var outcomes = Set<Text>()
   for stand in [220, 370, 600] {
     for angle in -44..=44 by 22 {

@@ -1,16 +1,14 @@
-import test_tabs { BrowserTab, becomes_true, css, wait }
+import test_tabs { becomes_true, css, wait }
 import ../playing {
-  bowl, go_to, on_offer, open_pile, open_stall, pile_row, pile_shown, plan_shown, settle, strips,
-  take_aim, ticked, toggle_bolt, toggle_strip,
+  bowl, bowl_all, go_to, on_offer, open_day, open_pile, open_stall, pile_row, pile_shown,
+  plan_shown, settle, strips, take_aim, takings, ticked, toggle_bolt, toggle_strip,
 }
+import ../rules/solutions { mondays_win }
 
 with test_tabs
 
-fn takings(tab: BrowserTab) -> Text { tab.texts(css(".takings b")).join("") }
-
 test "an offered bolt is sold in place of the old strip, and is on offer again once it's taken back" {
-  tab = open_stall()
-  go_to(tab, "Wednesday")
+  tab = open_day("Wednesday")
   open_pile(tab)
   morning = pile_shown(tab)
   toggle_bolt(tab, 1)
@@ -55,8 +53,7 @@ test "a strip's offer outlasts a reload, replaces its print's other, and costs o
 }
 
 test "a buried offer is passed over and stays, until the day is started over" {
-  tab = open_stall()
-  go_to(tab, "Tuesday")
+  tab = open_day("Tuesday")
   toggle_bolt(tab, 0)
   for _ in 0..2 {
     take_aim(tab, 0, 400, 0)
@@ -77,10 +74,7 @@ test "a buried offer is passed over and stays, until the day is started over" {
 
 test "a day can be won at a discount, and nothing can be offered once it has closed" {
   tab = open_stall()
-  for (slot, stand, angle) in [(1, 350, -60), (1, 450, 30), (2, 50, 18), (0, 350, 30)] {
-    bowl(tab, slot, stand, angle)
-  }
-
+  bowl_all(tab, mondays_win[..4])
   take_aim(tab, 0, 350, 12)
   toggle_bolt(tab, 0)
   expect plan_shown(tab)

@@ -1,6 +1,7 @@
 import test_tabs { BrowserTab, css }
 import ../playing {
-  bowl, faces, fills, go_to, open_stall, pile_row, pile_shown, settle, take_aim, toggle_strip,
+  bowl, faces, fills, open_day, open_pile, open_stall, pile_row, pile_shown, settle, take_aim,
+  toggle_strip,
 }
 import ../rules/model { Lie }
 import ../stage/drawing { is_outline_of }
@@ -10,18 +11,12 @@ with test_tabs
 const swallows = Lie { stand: 650.0, angle: -44.0, length: 700.0 }
 const hibiscus = Lie { stand: 160.0, angle: 44.0, length: 700.0 }
 
-fn open_wednesdays_pile(is_touch_screen: Bool = false) -> BrowserTab {
-  tab = open_stall(is_touch_screen: is_touch_screen)
-  go_to(tab, "Wednesday")
-  tab.click("The pile")
-  tab
-}
-
 fn is_lit(tab: BrowserTab, lie: Lie) -> Bool { is_outline_of(tab, ".spotlit > g", lie) }
 fn is_dark(tab: BrowserTab) -> Bool { tab.count(css(".spotlit")) == 0 }
 
 test "the pile lists the strips top first, and follows the floor" {
-  tab = open_wednesdays_pile()
+  tab = open_day("Wednesday")
+  open_pile(tab)
 
   // The top strip is 6.3 m², but its count of spots is just under that, and is rounded down.
   expect pile_shown(tab) == [
@@ -50,8 +45,7 @@ test "two strips of one print are each listed with their own area" {
 }
 
 test "an empty pile says so, and a strip that met a basket is listed as it lies" {
-  tab = open_stall()
-  go_to(tab, "Tuesday")
+  tab = open_day("Tuesday")
   tab.click("The pile")
   expect tab.is_visible("There's no cloth on the floor.")
   bowl(tab, 0, 400, 0)
@@ -59,7 +53,8 @@ test "an empty pile says so, and a strip that met a basket is listed as it lies"
 }
 
 test "pointing at a row or focusing it outlines its strip, for as long as that lasts" {
-  tab = open_wednesdays_pile()
+  tab = open_day("Wednesday")
+  open_pile(tab)
 
   // Opening the list may have scrolled a row under the mouse.
   tab.hover(css("h1"))
@@ -78,14 +73,16 @@ test "pointing at a row or focusing it outlines its strip, for as long as that l
 }
 
 test "a row that's touched stays outlined once the finger lifts" {
-  tab = open_wednesdays_pile(is_touch_screen: true)
+  tab = open_day("Wednesday", is_touch_screen: true)
+  open_pile(tab)
   tab.resize(390, 800)
   tab.tap(css("{pile_row(3)} .about"))
   expect is_lit(tab, hibiscus) and tab.is_disabled("Take back the throw")
 }
 
 test "a sold strip's outline doesn't come back with it" {
-  tab = open_wednesdays_pile()
+  tab = open_day("Wednesday")
+  open_pile(tab)
   take_aim(tab, 1, 450, -42)
   tab.click("Bowl")
   tab.focus(css(pile_row(4)))
@@ -96,14 +93,16 @@ test "a sold strip's outline doesn't come back with it" {
 }
 
 test "the up arrow doesn't bowl from the list" {
-  tab = open_wednesdays_pile()
+  tab = open_day("Wednesday")
+  open_pile(tab)
   tab.press_in(css(pile_row(2)), "up")
   expect tab.is_disabled("Take back the throw")
 }
 
 test "the icon of a row's button is clear of its edges, whether or not the strip is on offer" {
   set_time_limit(120s)
-  tab = open_wednesdays_pile()
+  tab = open_day("Wednesday")
+  open_pile(tab)
   toggle_strip(tab, 1)
   for (width, height) in [(1366, 680), (390, 800), (360, 740), (320, 740), (667, 375), (568, 320)] {
     tab.resize(width, height)

@@ -1,13 +1,14 @@
 import test_tabs { BrowserTab, css, wait }
 import ../playing {
-  bowl, go_to, open_stall, plan_shown, settle, take_aim, ticked, toggle_bolt, toggle_strip, strips,
+  bowl, bowl_all, open_day, open_stall, plan_shown, settle, strips, take_aim, takings, ticked,
+  toggle_bolt, toggle_strip,
 }
+import ../rules/solutions { mondays_win }
 
 with test_tabs
 
 test "Wednesday's chain is planned in full, with a tick even where the figure falls" {
-  tab = open_stall()
-  go_to(tab, "Wednesday")
+  tab = open_day("Wednesday")
   take_aim(tab, 1, 450, -42)
   expect plan_shown(tab) == [
     "1 Mawusi 7 m for 14,000 F",
@@ -19,27 +20,22 @@ test "Wednesday's chain is planned in full, with a tick even where the figure fa
   expect tab.count(css(".queue li", showing: "✓")) == 0
   tab.click("Bowl")
   settle(tab)
-  expect tab.texts(css(".takings b")) == ["57,000 F"]
+  expect takings(tab) == "57,000 F"
 }
 
 test "somebody whose figure would stay as it is still gets her tick" {
-  tab = open_stall()
-  go_to(tab, "Wednesday")
+  tab = open_day("Wednesday")
   take_aim(tab, 1, 450, 30)
   expect tab.texts(css(".forecast"))[1..] == ["✓", "✓"]
   bowl(tab, 1, 450, 30)
-  expect tab.texts(css(".takings b")) == ["57,000 F"]
+  expect takings(tab) == "57,000 F"
 }
 
 test "somebody in line who would step up and buy has her tick there" {
-  tab = open_stall()
-  go_to(tab, "Wednesday")
-  for (slot, stand, angle) in [(0, 500, -42), (2, 50, -36), (2, 350, 42)] {
-    bowl(tab, slot, stand, angle)
-  }
-
+  tab = open_day("Wednesday")
+  bowl_all(tab, [(0, 500, -42), (2, 50, -36), (2, 350, 42)])
   take_aim(tab, 1, 50, 30)
-  expect tab.texts(css(".takings b")) == ["0 F"]
+  expect takings(tab) == "0 F"
   expect plan_shown(tab)
     == ["1 Essi 7 m for 14,000 F", "2 Ayélé 7 m for 14,000 F + 5,000 F bonus", "Total 33,000 F"]
   expect ticked(tab) == ["Essi"]
@@ -48,10 +44,7 @@ test "somebody in line who would step up and buy has her tick there" {
 
 test "the total for a day's last sale has the spare bolts in it" {
   tab = open_stall()
-  for (slot, stand, angle) in [(1, 350, -60), (1, 450, 30), (2, 50, 18), (0, 350, 30)] {
-    bowl(tab, slot, stand, angle)
-  }
-
+  bowl_all(tab, mondays_win[..4])
   take_aim(tab, 0, 350, 12)
   expect plan_shown(tab) == ["1 Elom 6 m for 12,000 F", "2 spare bolts 10,000 F", "Total 22,000 F"]
 }
@@ -86,8 +79,7 @@ fn as_news(line: Str) -> Text {
 
 test "through a whole day of offers, the page does just what each plan said" {
   set_time_limit(5m)
-  tab = open_stall()
-  go_to(tab, each("Wednesday", "Night market"))
+  tab = open_day(each("Wednesday", "Night market"))
   aims = [(450, -42), (250, 42), (50, 60), (750, -48), (550, -30), (350, 36)]
   var throws = 0, news = ""
   while tab.count(css(".closing")) == 0 {
