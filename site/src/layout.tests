@@ -1,11 +1,211 @@
-// That the controls keep still, and stay in the window.
+// How the page fits each window: what's in sight, what keeps still, and what has room.
 import test_tabs { BoundingBox, BrowserTab, becomes_true, css, wait }
 import ./playing {
-  let_go, open_day, open_pile, open_stall, out_of_sight, pile_shown, reopen_on_nights_last_bolt,
-  settle, show_long_figures, take_aim, takings, toggle_bolt,
+  bowl, bowl_all, go_to, let_go, on_offer, open_day, open_pile, open_stall, pile_row, pile_shown,
+  reopen_after, reopen_on_nights_last_bolt, settle, take_aim, takings, ticked, toggle_bolt,
+  toggle_strip,
 }
+import ./rules/solutions { mondays_win, solution }
 
 with test_tabs
+
+// All that a throw needs is in sight.
+
+// The parts that a player needs for a throw, of which any isn't wholly in the window.
+fn out_of_sight(tab: BrowserTab, width: Int, height: Int) -> List<Text> {
+  // A wide layout has the plan's total under the floor, and not under the takings.
+  total = if width > 832 and height > 512 { ".plan .total" } else { ".rise" }
+  parts: List<Text> = [
+    "#stage",
+    ".seller",
+    ".customer",
+    ".figures",
+    ".bolt",
+    ".offer",
+    total,
+    ".controls button",
+  ]
+  parts.filter(part => {
+    tab.count(css(part)) != tab.bounding_boxes(css(part)).count(box => {
+      0.0 <= box.x
+        and box.x + box.width <= F64(width)
+        and 0.0 <= box.y
+        and box.y + box.height <= F64(height)
+    })
+  })
+}
+
+// Brings the takings to six digits, and gives a customer figures as long as they can be.
+fn show_long_figures(tab: BrowserTab) {
+  go_to(tab, "Friday")
+  bowl_all(tab, solution(:friday)[..7])
+  take_aim(tab, 0, 250, 48)
+  expect tab.texts(css(".takings b, .figures"))[..2] == ["136,000 F", "11.8 of 14 m² → 14.2 ✓"]
+}
+
+test "it fits a phone, a tablet and a laptop" {
+  (width, height) = each((360, 740), (820, 1180), (1366, 680))
+  tab = open_day("Saturday", window: (width, height))
+  expect not tab.overflows_horizontally(css("html"))
+
+  // The pointer is only read correctly while the drawing fills its element.
+  stage = tab.bounding_box(css("#stage"))
+  expect (stage.height - stage.width * 702.0 / 836.0).abs() < 1.0
+  bolt = tab.bounding_box(css(".slot:first-child .bolt"))
+  expect max(stage.y + stage.height, bolt.y + bolt.height) <= F64(height)
+}
+
+fn spilling(tab: BrowserTab) -> List<Text> {
+  boxes: List<Text> = [
+    "html", "header", "main", ".at-stall", ".at-hand", ".queue", ".controls", ".pile", ".customer",
+    ".figures", ".commentary", ".slot", ".offer", ".plan",
+  ]
+  boxes.filter(box => tab.overflows_horizontally(css(box)))
+}
+
+test "the longest figures push nothing out of its box, at any width from 320 pixels up" {
+  set_time_limit(5m)
+  tab = open_stall()
+  show_long_figures(tab)
+
+  // The layout changes between 832 and 833.
+  for width in [320, 340, 360, 390, 430, 832, 833, 1366] {
+    tab.resize(width, 740)
+    expect spilling(tab) == []
+  }
+}
+
+// Two common phones, a small and a large one, and two whose browser's bars take some of the height.
+const sideways_phones = [(844, 390), (667, 375), (568, 320), (932, 430), (667, 331), (915, 320)]
+
+test "any phone held sideways shows all that a throw needs, and aims where it's pressed" {
+  set_time_limit(5m)
+  tab = open_day(each("Saturday", "Night market"), is_touch_screen: each(true, false))
+  for (width, height) in sideways_phones {
+    tab.resize(width, height)
+    settle(tab)
+    expect out_of_sight(tab, width, height) == []
+    expect tab.texts(css(".figures")).size == 3 and tab.texts(css(".bolt")).size == 3
+    expect tab.bounding_box(css("#stage")).width >= 300.0
+
+    // She stands at (400, 550), so these are 45° to her left and to her right.
+    tab.finger_down(css("#stage"), 100.0, 250.0)
+    expect tab.value("Aim") == "-45"
+    tab.finger_move(css("#stage"), 750.0, 200.0)
+    expect tab.value("Aim") == "45"
+    tab.finger_up()
+    settle(tab)
+    expect out_of_sight(tab, width, height) == [] and tab.is_enabled("Take back the throw")
+    expect tab.texts(css(".figures")).size == 3 and tab.texts(css(".bolt")).size == 3
+    tab.press("z")
+  }
+}
+
+// A card cuts off whatever falls below it.
+fn expect_whole_figures(tab: BrowserTab) {
+  cards = tab.bounding_boxes(css(".customer"))
+  for place, figures in tab.bounding_boxes(css(".figures")) {
+    expect figures.y + figures.height <= cards[place].y + cards[place].height
+  }
+}
+
+test "the longest figures and their tick fit any phone held sideways" {
+  set_time_limit(5m)
+  tab = open_stall(is_touch_screen: true)
+  show_long_figures(tab)
+  for (width, height) in sideways_phones {
+    tab.resize(width, height)
+    expect spilling(tab) == [] and out_of_sight(tab, width, height) == []
+    expect_whole_figures(tab)
+  }
+}
+
+// These are on both sides of each change of layout, and as near to square as can be.
+fn upright_windows() -> List<(Int, Int)> {
+  [360, 375, 390, 430, 550, 600, 752, 832, 833, 1024].flat_map(width => {
+    [550, 600, 664, 752, 753, 834, 1024]
+      .filter(height => height >= width)
+      .map(height => (width, height))
+  })
+}
+
+test "any upright window from 360 by 550 up shows all that a throw needs, and a wide enough floor" {
+  set_time_limit(5m)
+  tab = open_stall(is_touch_screen: each(true, false))
+  show_long_figures(tab)
+  settle(tab)
+  for (width, height) in upright_windows() {
+    tab.resize(width, height)
+    tab.scroll_by(css("header"), 0.0, -5000.0)
+    expect out_of_sight(tab, width, height) == [] and spilling(tab) == []
+    expect tab.bounding_box(css("#stage")).width >= 280.0
+    expect_whole_figures(tab)
+  }
+}
+
+test "a short upright phone shows all that a throw needs, before a chain and after it" {
+  set_time_limit(5m)
+  (width, height) = each((360, 550), (375, 553), (360, 640), (390, 664))
+  tab = open_day("Wednesday", window: (width, height), is_touch_screen: true)
+  tab.set_frame_rate(10)
+  take_aim(tab, 1, 450, -42)
+  tab.scroll_by(css(".at-hand"), 0.0, -5000.0)
+  wait(1s)
+  expect out_of_sight(tab, width, height) == [] and tab.count(css(".figures, .bolt, .offer")) == 9
+  expect tab.texts(css(".rise")) == ["This throw +57,000 F"]
+  tab.tap("Bowl")
+  settle(tab)
+  take_aim(tab, 2, 400, 20)
+  expect out_of_sight(tab, width, height) == [] and tab.count(css(".figures, .bolt, .offer")) == 9
+  expect tab.texts(css(".rise"))[0].starts_with("This throw ")
+  expect tab.texts(css(".commentary"))[0].ends_with("with a chain bonus of 10,000 F.")
+}
+
+test "a phone held either way shows the plan's total with all that a throw needs" {
+  set_time_limit(5m)
+  tab = open_day("Wednesday", window: (390, 800), is_touch_screen: true)
+  take_aim(tab, 1, 450, -42)
+  settle(tab)
+  for (width, height) in sideways_phones[..] + [(390, 800)] {
+    tab.resize(width, height)
+    expect out_of_sight(tab, width, height) == [] and spilling(tab) == []
+    expect tab.texts(css(".rise")) == ["This throw +57,000 F"]
+    expect ticked(tab) == ["Mawusi", "Essi", "Ama"] and tab.texts(css(".bolt")).size == 3
+  }
+
+  take_aim(tab, 0, 400, 0)
+  expect tab.texts(css(".rise")) == ["This throw sells nothing"]
+
+  // The news of three sales takes several lines, which are above Bowl.
+  bowl(tab, 1, 450, -42)
+  take_aim(tab, 0, 400, 0)
+  expect out_of_sight(tab, 390, 800) == []
+}
+
+test "a finger can open the pile and make offers, with the floor in view and nothing thrown" {
+  set_time_limit(5m)
+  (width, height) = each((844, 390), (667, 375), (390, 800))
+  tab = open_day("Wednesday", window: (width, height), is_touch_screen: true)
+  take_aim(tab, 1, 450, -42)
+  settle(tab)
+  tab.tap(css(".slot:nth-child(2) .offer"))
+  expect tab.texts(css(".rise")) == ["This throw +9,600 F"]
+  tab.tap("The pile")
+  tab.tap(css("{pile_row(3)} .offer"))
+  expect not out_of_sight(tab, width, height).has("#stage") and spilling(tab) == []
+  expect on_offer(tab) == ["6 m bolt of Violet Records", "7 m strip of Scarlet Hibiscus"]
+  expect tab.is_disabled("Take back the throw") and tab.value("Aim") == "-42"
+}
+
+test "a laptop shows the whole of a chain's plan under the floor" {
+  tab = open_day("Wednesday", window: (1366, 680))
+  take_aim(tab, 1, 450, -42)
+  settle(tab)
+  plan = tab.bounding_box(css(".plan"))
+  expect plan.y + plan.height <= 680.0 and tab.texts(css(".plan li")).size == 3
+}
+
+// The controls keep still.
 
 // Where the floor, the row of bolts at hand and Bowl are.
 fn places(tab: BrowserTab) -> List<BoundingBox> {
@@ -109,23 +309,46 @@ test "nothing moves the controls all day, though the pile is open and the page i
   expect takings(tab) != "57,000 F"
 }
 
-test "a short upright phone shows all that a throw needs, before a chain and after it" {
-  set_time_limit(5m)
-  (width, height) = each((360, 550), (375, 553), (360, 640), (390, 664))
-  tab = open_day("Wednesday", window: (width, height), is_touch_screen: true)
-  tab.set_frame_rate(10)
-  take_aim(tab, 1, 450, -42)
-  tab.scroll_by(css(".at-hand"), 0.0, -5000.0)
-  wait(1s)
-  expect out_of_sight(tab, width, height) == [] and tab.count(css(".figures, .bolt, .offer")) == 9
-  expect tab.texts(css(".rise")) == ["This throw +57,000 F"]
-  tab.tap("Bowl")
-  settle(tab)
-  take_aim(tab, 2, 400, 20)
-  expect out_of_sight(tab, width, height) == [] and tab.count(css(".figures, .bolt, .offer")) == 9
-  expect tab.texts(css(".rise"))[0].starts_with("This throw ")
-  expect tab.texts(css(".commentary"))[0].ends_with("with a chain bonus of 10,000 F.")
+// The results open at their top.
+
+fn is_within(part: BoundingBox, whole: BoundingBox) -> Bool {
+  whole.y <= part.y and part.y + part.height <= whole.y + whole.height
 }
+
+test "on a phone held sideways, the results open with the stars, the heading and the choices in view" {
+  set_time_limit(5m)
+  tab = open_stall(is_touch_screen: true)
+  bowl_all(tab, mondays_win)
+  for (width, height) in [(844, 390), (667, 375), (568, 320)] {
+    tab.resize(width, height)
+    tab.click("Take back a throw")
+    bowl(tab, 0, 350, 12)
+    for _ in 0..2 {
+      window = tab.bounding_box(css("dialog"))
+      expect 0.0 <= window.y and window.y + window.height <= F64(height)
+      for part in [css(".rating"), css("#closing-title"), css(".choices")] {
+        expect is_within(tab.bounding_box(part), window)
+      }
+
+      expect tab.is_focused("On to Tuesday")
+      tab.press("escape")
+      tab.click("See the results")
+      wait(1s)
+    }
+  }
+}
+
+test "results that are too long for the window open at their top too" {
+  set_time_limit(120s)
+  tab = open_stall(is_touch_screen: true)
+  tab.resize(568, 320)
+  reopen_after(tab, :saturday, solution(:saturday)[..12])
+  bowl_all(tab, solution(:saturday)[12..])
+  expect tab.bounding_box(css(".closing")).height > tab.bounding_box(css("dialog")).height
+  expect is_within(tab.bounding_box(css(".rating")), tab.bounding_box(css("dialog")))
+}
+
+// Icons have room.
 
 // The least room between the icon of a bolt's Offer button and that button's edges.
 fn room_round_icons(tab: BrowserTab) -> F64 {
@@ -152,6 +375,21 @@ test "a bolt's Offer icon has room at any width, whether or not the bolt is on o
     for height in [390, 1000] {
       tab.resize(width, height)
       expect room_round_icons(tab) >= 4.0
+    }
+  }
+}
+
+test "the icon of a row's button is clear of its edges, whether or not the strip is on offer" {
+  set_time_limit(120s)
+  tab = open_day("Wednesday")
+  open_pile(tab)
+  toggle_strip(tab, 1)
+  for (width, height) in [(1366, 680), (390, 800), (360, 740), (320, 740), (667, 375), (568, 320)] {
+    tab.resize(width, height)
+    for row in [1, 2] {
+      button = tab.bounding_box(css("{pile_row(row)} .offer"))
+      icon = tab.bounding_box(css("{pile_row(row)} .offer svg"))
+      expect icon.x - button.x >= 5.0 and icon.y - button.y >= 4.0
     }
   }
 }

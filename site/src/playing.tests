@@ -3,7 +3,7 @@ import json
 import test_tabs { BrowserTab, css, open_blank_tab, wait }
 import ./rules/days { Day }
 import ./rules/diary { Diary, Entry }
-import ./rules/solutions { Throw, solution }
+import ./rules/solutions { Throw }
 
 // A test that makes a sound has to run in Chromium, which is slower. A touch screen gets
 // larger controls.
@@ -145,36 +145,4 @@ pub fn on_offer(tab: BrowserTab) -> List<Text> {
   }
 
   found
-}
-
-// The parts that a player needs for a throw, of which any isn't wholly in the window.
-pub fn out_of_sight(tab: BrowserTab, width: Int, height: Int) -> List<Text> {
-  // A wide layout has the plan's total under the floor, and not under the takings.
-  total = if width > 832 and height > 512 { ".plan .total" } else { ".rise" }
-  parts: List<Text> = [
-    "#stage",
-    ".seller",
-    ".customer",
-    ".figures",
-    ".bolt",
-    ".offer",
-    total,
-    ".controls button",
-  ]
-  parts.filter(part => {
-    tab.count(css(part)) != tab.bounding_boxes(css(part)).count(box => {
-      0.0 <= box.x
-        and box.x + box.width <= F64(width)
-        and 0.0 <= box.y
-        and box.y + box.height <= F64(height)
-    })
-  })
-}
-
-// Brings the takings to six digits, and gives a customer figures as long as they can be.
-pub fn show_long_figures(tab: BrowserTab) {
-  go_to(tab, "Friday")
-  bowl_all(tab, solution(:friday)[..7])
-  take_aim(tab, 0, 250, 48)
-  expect tab.texts(css(".takings b, .figures"))[..2] == ["136,000 F", "11.8 of 14 m² → 14.2 ✓"]
 }

@@ -1,5 +1,5 @@
-import test_tabs { BoundingBox, BrowserTab, css, wait }
-import ../playing { bowl, bowl_all, go_to, open_day, open_stall, reopen_after, settle, take_aim }
+import test_tabs { BrowserTab, css, wait }
+import ../playing { bowl, bowl_all, go_to, open_day, open_stall, settle, take_aim }
 import ../rules/solutions { mondays_win, solution }
 
 with test_tabs
@@ -126,41 +126,4 @@ test "records that can't be read are ignored" {
   tab.store(:local, "wax-prints.records", "[nonsense")
   tab.reload()
   expect tab.texts(css(".day-picker")) == ["Monday"]
-}
-
-fn is_within(part: BoundingBox, whole: BoundingBox) -> Bool {
-  whole.y <= part.y and part.y + part.height <= whole.y + whole.height
-}
-
-test "on a phone held sideways, the results open with the stars, the heading and the choices in view" {
-  set_time_limit(5m)
-  tab = open_stall(is_touch_screen: true)
-  bowl_all(tab, mondays_win)
-  for (width, height) in [(844, 390), (667, 375), (568, 320)] {
-    tab.resize(width, height)
-    tab.click("Take back a throw")
-    bowl(tab, 0, 350, 12)
-    for _ in 0..2 {
-      window = tab.bounding_box(css("dialog"))
-      expect 0.0 <= window.y and window.y + window.height <= F64(height)
-      for part in [css(".rating"), css("#closing-title"), css(".choices")] {
-        expect is_within(tab.bounding_box(part), window)
-      }
-
-      expect tab.is_focused("On to Tuesday")
-      tab.press("escape")
-      tab.click("See the results")
-      wait(1s)
-    }
-  }
-}
-
-test "results that are too long for the window open at their top too" {
-  set_time_limit(120s)
-  tab = open_stall(is_touch_screen: true)
-  tab.resize(568, 320)
-  reopen_after(tab, :saturday, solution(:saturday)[..12])
-  bowl_all(tab, solution(:saturday)[12..])
-  expect tab.bounding_box(css(".closing")).height > tab.bounding_box(css("dialog")).height
-  expect is_within(tab.bounding_box(css(".rating")), tab.bounding_box(css("dialog")))
 }

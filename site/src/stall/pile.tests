@@ -1,7 +1,6 @@
 import test_tabs { BrowserTab, css }
 import ../playing {
   bowl, faces, fills, open_day, open_pile, open_stall, pile_row, pile_shown, settle, take_aim,
-  toggle_strip,
 }
 import ../rules/model { Lie }
 import ../stage/drawing { is_outline_of }
@@ -97,19 +96,4 @@ test "the up arrow doesn't bowl from the list" {
   open_pile(tab)
   tab.press_in(css(pile_row(2)), "up")
   expect tab.is_disabled("Take back the throw")
-}
-
-test "the icon of a row's button is clear of its edges, whether or not the strip is on offer" {
-  set_time_limit(120s)
-  tab = open_day("Wednesday")
-  open_pile(tab)
-  toggle_strip(tab, 1)
-  for (width, height) in [(1366, 680), (390, 800), (360, 740), (320, 740), (667, 375), (568, 320)] {
-    tab.resize(width, height)
-    for row in [1, 2] {
-      button = tab.bounding_box(css("{pile_row(row)} .offer"))
-      icon = tab.bounding_box(css("{pile_row(row)} .offer svg"))
-      expect icon.x - button.x >= 5.0 and icon.y - button.y >= 4.0
-    }
-  }
 }
