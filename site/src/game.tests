@@ -1,7 +1,7 @@
 import test_tabs { BrowserTab, becomes_true, css, wait }
 import ./playing {
   day_shown, let_go, on_offer, open_day, open_pile, open_stall, pile_shown, plan_shown,
-  reopen_on_nights_last_bolt, settle, strips, takings, toggle_bolt,
+  reopen_on_nights_last_bolt, settle, strip_count, strips, takings, toggle_bolt,
 }
 import ./rules/solutions { mondays_win }
 
@@ -14,8 +14,6 @@ test "the page follows a chain of three sales to its end" {
   // Three strips of 7 m fetch 42,000 F, and the second and third earn 5,000 and 10,000 F more.
   expect takings(tab) == "57,000 F" and tab.count(css(".strip")) == 2
 }
-
-fn strip_count(tab: BrowserTab) -> Int { tab.count(css(".strip")) }
 
 // The print and length of each strip, top first.
 fn listed(tab: BrowserTab) -> List<Text> {
@@ -69,60 +67,6 @@ test "a throw's sale is made once, whether the next comes as it rolls or as it's
   expect takings(tab) == "12,000 F" and strips(tab, "width") == ["600", "600", "180"]
   tab.click("Take back the throw")
   expect takings(tab) == "12,000 F" and strips(tab, "width") == ["600", "600"]
-}
-
-type Means = button | floor | up_key
-
-fn press_to_bowl(tab: BrowserTab, means: Means) {
-  match means {
-    :button => tab.click("Bowl")
-    :floor => tab.tap(css("#stage"))
-    :up_key => tab.press_in(css("#stage"), "up")
-  }
-}
-
-test "a second press bowls just if it comes after 0.4 seconds, and isn't saved up" {
-  set_time_limit(120s)
-  means = each(Means.all)
-  (gap, thrown) = each((200ms, 1), (390ms, 1), (410ms, 2))
-  tab = open_day("Friday", is_touch_screen: means == :floor)
-  playing.take_aim(tab, 1, 60, 0)
-  press_to_bowl(tab, means)
-  wait(gap)
-  expect tab.is_disabled("Bowl") == (thrown == 1)
-  press_to_bowl(tab, means)
-  settle(tab)
-  expect tab.count(css("[aria-label='Next up'] li")) == 8 - thrown and strip_count(tab) == thrown
-}
-
-test "the 0.4 seconds outlast a throw that's over sooner, and a refused press adds none" {
-  tab = open_day("Thursday")
-  let_go(tab, 0, 390, 0)
-  wait(380ms)
-  expect tab.has_text(css(".commentary"), "A basket stopped")
-  tab.click("Bowl")
-  expect strip_count(tab) == 1
-  wait(30ms)
-  tab.click("Bowl")
-  expect strip_count(tab) == 2
-}
-
-test "a key that's held for three seconds throws one bolt" {
-  set_time_limit(120s)
-  tab = open_day("Friday")
-  playing.take_aim(tab, 1, 60, 0)
-  tab.set_frame_rate(10)
-  tab.focus("Bowl")
-  key = each("up", "enter", "space")
-  tab.key_down(key)
-  for _ in 0..10 {
-    wait(300ms)
-    tab.key_repeat(key)
-  }
-
-  tab.key_up(key)
-  settle(tab)
-  expect strips(tab, "width") == ["1400"]
 }
 
 test "nothing bowls after the last bolt, and the day closes once that has stopped" {

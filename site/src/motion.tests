@@ -26,14 +26,6 @@ test "a roll is left at a basket, but not where the cloth ran out" {
   expect tab.count(css(".strip .roll")) == 1
 }
 
-test "the second press of a double click throws nothing" {
-  tab = open_stall()
-  take_aim(tab, 0, 715, 0)
-  tab.double_click("Bowl")
-  settle(tab)
-  expect strips(tab, "width") == ["600", "600", "180"]
-}
-
 test "a sold strip is rolled up from under later cloth, and is paid for once it's gone" {
   tab = open_stall()
   take_aim(tab, 1, 250, 0)

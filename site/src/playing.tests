@@ -64,6 +64,12 @@ pub fn bowl_all(tab: BrowserTab, throws: [Throw]) {
   for (slot, stand, angle) in throws { bowl(tab, slot, stand, angle) }
 }
 
+// Makes one sale, and then wastes the other six bolts on a basket.
+pub fn lose_monday(tab: BrowserTab) {
+  bowl(tab, 0, 400, 0)
+  for _ in 0..6 { bowl(tab, 0, 715, 0) }
+}
+
 // Waits for a throw, and for any sales that follow it.
 pub fn settle(tab: BrowserTab) {
   tab.set_frame_rate(4)
@@ -71,6 +77,8 @@ pub fn settle(tab: BrowserTab) {
 }
 
 pub fn takings(tab: BrowserTab) -> Text { tab.texts(css(".takings b")).join("") }
+
+pub fn strip_count(tab: BrowserTab) -> Int { tab.count(css(".strip")) }
 
 // An attribute of the first panel of each strip, from the floor up.
 pub fn strips(tab: BrowserTab, attribute: Str) -> List<Text> {
@@ -105,6 +113,14 @@ pub fn day_shown(tab: BrowserTab) -> List<Text> {
 
 // Each line of the plan, and then its total.
 pub fn plan_shown(tab: BrowserTab) -> List<Text> { tab.texts(css(".plan li, .plan p")) }
+
+// The guide, the plan and the bolt in her hands come and go together.
+pub fn is_guide_shown(tab: BrowserTab) -> Bool {
+  is_drawn = tab.count(css(".guide")) == 1
+  expect (plan_shown(tab) != []) == is_drawn
+  expect (tab.count(css("#stage > g > .roll")) == 1) == is_drawn
+  is_drawn
+}
 
 pub fn first_words(texts: [Text]) -> List<Text> { texts.map(text => "{text.cut(' ').0}") }
 

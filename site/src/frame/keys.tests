@@ -1,5 +1,5 @@
-import test_tabs { BrowserTab, becomes_true, css }
-import ../playing { bowl, open_day, open_stall, settle, strips }
+import test_tabs { becomes_true, css }
+import ../playing { open_day, open_stall, strips }
 
 with test_tabs
 
@@ -11,14 +11,6 @@ test "a throw can be made and taken back with keys alone, straight after choosin
   expect strips(tab, "fill") == ["url(#face-2)"]
   tab.press("z")
   expect strips(tab, "fill") == []
-}
-
-test "holding the key down bowls only once" {
-  tab = open_stall()
-  tab.key_down("up")
-  settle(tab)
-  tab.key_repeat("up")
-  expect tab.count(css("[aria-label='Next up'] li")) == 3
 }
 
 test "Escape calls off a press" {
@@ -78,33 +70,4 @@ test "wherever Tab stops, an arrow key aims unless that control has a use for it
   }
 
   expect sliders_and_rows == 3 and tab.count(css(".strip")) == 0
-}
-
-test "holding Z takes back only one throw" {
-  tab = open_stall()
-  for _ in 0..3 { bowl(tab, 0, 715, 0) }
-
-  tab.key_down("z")
-  for _ in 0..2 { tab.key_repeat("z") }
-
-  expect tab.count(css(".strip")) == 4
-}
-
-fn bolts_left(tab: BrowserTab) -> Int { tab.count(css(".bolt, [aria-label='Next up'] li")) }
-
-test "no key makes or takes back a second throw by being held down" {
-  set_time_limit(120s)
-  tab = open_stall()
-  for _ in 0..2 { bowl(tab, 0, 715, 0) }
-
-  for command in commands {
-    tab.focus(css("#stage"))
-    tab.key_down(command.keys)
-    settle(tab)
-    after_one_press = bolts_left(tab)
-    tab.key_repeat(command.keys)
-    expect bolts_left(tab) == after_one_press
-    tab.key_up(command.keys)
-    tab.press("escape")
-  }
 }

@@ -1,7 +1,9 @@
 import test_tabs { BrowserTab, css, open_tab, wait }
 import ../playing {
-  bowl, day_shown, go_to, let_go, open_day, open_stall, reopen_after, settle, take_aim,
+  bowl, day_shown, go_to, is_guide_shown, let_go, open_day, open_stall, reopen_after, settle,
+  strip_count, strips, take_aim,
 }
+import ./keys { commands }
 
 with test_tabs
 
@@ -11,6 +13,63 @@ const stage = css("#stage")
 fn click_here(tab: BrowserTab) {
   tab.pointer_down()
   tab.pointer_up()
+}
+
+// A press that comes too soon after a throw.
+
+test "the second press of a double click throws nothing" {
+  tab = open_stall()
+  take_aim(tab, 0, 715, 0)
+  tab.double_click("Bowl")
+  settle(tab)
+  expect strips(tab, "width") == ["600", "600", "180"]
+}
+
+type Means = button | floor | up_key
+
+fn press_to_bowl(tab: BrowserTab, means: Means) {
+  match means {
+    :button => tab.click("Bowl")
+    :floor => tab.tap(css("#stage"))
+    :up_key => tab.press_in(css("#stage"), "up")
+  }
+}
+
+test "a second press bowls just if it comes after 0.4 seconds, and isn't saved up" {
+  set_time_limit(120s)
+  means = each(Means.all)
+  (gap, thrown) = each((200ms, 1), (390ms, 1), (410ms, 2))
+  tab = open_day("Friday", is_touch_screen: means == :floor)
+  playing.take_aim(tab, 1, 60, 0)
+  press_to_bowl(tab, means)
+  wait(gap)
+  expect tab.is_disabled("Bowl") == (thrown == 1)
+  press_to_bowl(tab, means)
+  settle(tab)
+  expect tab.count(css("[aria-label='Next up'] li")) == 8 - thrown and strip_count(tab) == thrown
+}
+
+test "the 0.4 seconds outlast a throw that's over sooner, and a refused press adds none" {
+  tab = open_day("Thursday")
+  let_go(tab, 0, 390, 0)
+  wait(380ms)
+  expect tab.has_text(css(".commentary"), "A basket stopped")
+  tab.click("Bowl")
+  expect strip_count(tab) == 1
+  wait(30ms)
+  tab.click("Bowl")
+  expect strip_count(tab) == 2
+}
+
+test "a press on the floor that begins within 0.4 seconds bowls if it's let go after them" {
+  tab = open_day("Friday")
+  let_go(tab, 1, 60, 0)
+  wait(200ms)
+  tab.finger_down(stage, 300.0, 300.0)
+  wait(600ms)
+  expect strips(tab, "width").size == 1
+  tab.finger_up()
+  expect strips(tab, "width") == ["1400", "0"] and not is_guide_shown(tab)
 }
 
 test "a double press on the day's last bolt leaves the results up, and the throws to take back" {
@@ -120,6 +179,8 @@ test "the results take no press that begins in the throw's first 0.4 seconds, an
     expect has_results(tab) == (start < 400ms)
   }
 }
+
+// The second half of a double press.
 
 fn press_twice(tab: BrowserTab, press: Press) {
   hold(tab, press, 0ms)
@@ -293,4 +354,61 @@ test "a key between two presses makes the second count if it's a key's, but not 
   tab.press("left")
   tab.press("enter")
   expect tab.is_enabled("Take back the throw")
+}
+
+// A key that's held down.
+
+test "holding the key down bowls only once" {
+  tab = open_stall()
+  tab.key_down("up")
+  settle(tab)
+  tab.key_repeat("up")
+  expect tab.count(css("[aria-label='Next up'] li")) == 3
+}
+
+test "a key that's held for three seconds throws one bolt" {
+  set_time_limit(120s)
+  tab = open_day("Friday")
+  playing.take_aim(tab, 1, 60, 0)
+  tab.set_frame_rate(10)
+  tab.focus("Bowl")
+  key = each("up", "enter", "space")
+  tab.key_down(key)
+  for _ in 0..10 {
+    wait(300ms)
+    tab.key_repeat(key)
+  }
+
+  tab.key_up(key)
+  settle(tab)
+  expect strips(tab, "width") == ["1400"]
+}
+
+test "holding Z takes back only one throw" {
+  tab = open_stall()
+  for _ in 0..3 { bowl(tab, 0, 715, 0) }
+
+  tab.key_down("z")
+  for _ in 0..2 { tab.key_repeat("z") }
+
+  expect tab.count(css(".strip")) == 4
+}
+
+fn bolts_left(tab: BrowserTab) -> Int { tab.count(css(".bolt, [aria-label='Next up'] li")) }
+
+test "no key makes or takes back a second throw by being held down" {
+  set_time_limit(120s)
+  tab = open_stall()
+  for _ in 0..2 { bowl(tab, 0, 715, 0) }
+
+  for command in commands {
+    tab.focus(css("#stage"))
+    tab.key_down(command.keys)
+    settle(tab)
+    after_one_press = bolts_left(tab)
+    tab.key_repeat(command.keys)
+    expect bolts_left(tab) == after_one_press
+    tab.key_up(command.keys)
+    tab.press("escape")
+  }
 }

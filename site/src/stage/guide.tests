@@ -1,6 +1,7 @@
 import test_tabs { BrowserTab, css, wait }
 import ../playing {
-  let_go, open_day, open_stall, plan_shown, settle, strips, take_aim, takings, ticked,
+  is_guide_shown, let_go, open_day, open_stall, plan_shown, settle, strips, take_aim, takings,
+  ticked,
 }
 import ../rules/model { Lie }
 import ./drawing { drawn_at, patches, spots }
@@ -22,14 +23,6 @@ test "the guide has the print where cloth would lie face up, and is dark where i
 }
 
 const stage = css("#stage")
-
-// The guide, the plan and the bolt in her hands come back together.
-fn is_back(tab: BrowserTab) -> Bool {
-  is_drawn = tab.count(css(".guide")) == 1
-  expect (plan_shown(tab) != []) == is_drawn
-  expect (tab.count(css("#stage > g > .roll")) == 1) == is_drawn
-  is_drawn
-}
 
 // This bolt rolls for over two seconds, and sells nothing.
 fn start_a_long_roll() -> BrowserTab {
@@ -53,7 +46,7 @@ test "the guide comes back during a throw as soon as she does anything to aim" {
   set_time_limit(120s)
   tab = start_a_long_roll()
   wait(100ms)
-  expect not is_back(tab)
+  expect not is_guide_shown(tab)
   match each(Move.all) {
     :bolt => tab.click(css(".slot:first-child .bolt"))
     :bolt_key => tab.press("3")
@@ -69,7 +62,7 @@ test "the guide comes back during a throw as soon as she does anything to aim" {
     :seller => tab.finger_down(stage, 300.0, 640.0)
   }
 
-  expect is_back(tab) and strips(tab, "width").size == 1
+  expect is_guide_shown(tab) and strips(tab, "width").size == 1
 }
 
 test "a mouse that passes over the floor brings the guide back only once the throw has played out" {
@@ -79,25 +72,15 @@ test "a mouse that passes over the floor brings the guide back only once the thr
   for x in [100.0, 300.0, 560.0] {
     wait(500ms)
     tab.point_at(stage, x, 50.0)
-    expect not is_back(tab)
+    expect not is_guide_shown(tab)
   }
 
   if each(true, false) { tab.press("3") } else { settle(tab) }
-  expect is_back(tab) and tab.value("Aim") == "45"
+  expect is_guide_shown(tab) and tab.value("Aim") == "45"
 
   // Once it's back, it follows the mouse.
   tab.point_at(stage, 60.0, 50.0)
-  expect is_back(tab) and tab.value("Aim") == "0"
-}
-
-test "a press on the floor that begins within 0.4 seconds bowls if it's let go after them" {
-  tab = start_a_long_roll()
-  wait(200ms)
-  tab.finger_down(stage, 300.0, 300.0)
-  wait(600ms)
-  expect strips(tab, "width").size == 1
-  tab.finger_up()
-  expect strips(tab, "width") == ["1400", "0"] and not is_back(tab)
+  expect is_guide_shown(tab) and tab.value("Aim") == "0"
 }
 
 test "a throw that's aimed during another makes the sale that its plan gave" {
@@ -105,7 +88,7 @@ test "a throw that's aimed during another makes the sale that its plan gave" {
   let_go(tab, 1, 100, 0)
   wait(600ms)
   take_aim(tab, 0, 450, 36)
-  expect is_back(tab) and plan_shown(tab) == ["1 Dédé 11 m for 22,000 F", "Total 22,000 F"]
+  expect is_guide_shown(tab) and plan_shown(tab) == ["1 Dédé 11 m for 22,000 F", "Total 22,000 F"]
   tab.click("Bowl")
   settle(tab)
   expect tab.texts(css(".commentary")) == ["Dédé bought 11 m for 22,000 F."]

@@ -1,8 +1,5 @@
 import test_tabs { BrowserTab, css }
-import ../playing {
-  bowl, bowl_all, faces, fills, first_words, open_day, open_stall, strips, take_aim, takings,
-  ticked,
-}
+import ../playing { bowl, bowl_all, faces, fills, first_words, open_day, open_stall, strips, take_aim, takings, ticked }
 import ../rules/aim { Aim }
 import ../rules/days { Day }
 

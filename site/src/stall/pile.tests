@@ -1,7 +1,5 @@
 import test_tabs { BrowserTab, css }
-import ../playing {
-  bowl, faces, fills, open_day, open_pile, open_stall, pile_row, pile_shown, settle, take_aim,
-}
+import ../playing { bowl, faces, fills, open_day, open_pile, open_stall, pile_row, pile_shown, settle, take_aim }
 import ../rules/model { Lie }
 import ../stage/drawing { is_outline_of }
 
