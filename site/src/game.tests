@@ -1,7 +1,7 @@
 import test_tabs { BrowserTab, becomes_true, css, wait }
 import ./playing {
   day_shown, let_go, on_offer, open_day, open_pile, open_stall, pile_shown, plan_shown,
-  reopen_on_nights_last_bolt, settle, strip_count, strips, takings, toggle_bolt,
+  reopen_on_nights_last_bolt, settle, strip_count, strips, takings, toggle_bolt, top_strip_length,
 }
 import ./rules/solutions { mondays_win }
 
@@ -19,10 +19,6 @@ test "the page follows a chain of three sales to its end" {
 fn listed(tab: BrowserTab) -> List<Text> {
   open_pile(tab)
   pile_shown(tab).map(row => "{row.cut_text(" long").0}")
-}
-
-fn top_strip_length(tab: BrowserTab) -> Int {
-  strips(tab, "width").last()?.to_int() else panic("there's a strip on the floor")
 }
 
 test "throws that don't wait each start at once, and are kept and taken back one by one" {

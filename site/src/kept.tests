@@ -1,5 +1,8 @@
 import test_tabs { BrowserTab, css, open_tab, wait }
-import ./playing { bowl, bowl_all, day_shown, go_to, on_offer, open_day, open_stall, settle, strips, take_aim, takings, toggle_bolt, toggle_strip }
+import ./playing {
+  bowl, bowl_all, day_shown, go_to, on_offer, open_day, open_stall, settle, strips, take_aim,
+  takings, toggle_bolt, toggle_strip,
+}
 import ./rules/solutions { mondays_win, solution }
 
 with test_tabs

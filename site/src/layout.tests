@@ -1,6 +1,10 @@
 // How the page fits each window: what's in sight, what keeps still, and what has room.
 import test_tabs { BoundingBox, BrowserTab, becomes_true, css, wait }
-import ./playing { bowl, bowl_all, go_to, let_go, on_offer, open_day, open_pile, open_stall, pile_row, pile_shown, reopen_after, reopen_on_nights_last_bolt, settle, take_aim, takings, ticked, toggle_bolt, toggle_strip }
+import ./playing {
+  bowl, bowl_all, go_to, let_go, on_offer, open_day, open_pile, open_stall, pile_row, pile_shown,
+  reopen_after, reopen_on_nights_last_bolt, settle, take_aim, takings, ticked, toggle_bolt,
+  toggle_strip,
+}
 import ./rules/solutions { mondays_win, solution }
 
 with test_tabs

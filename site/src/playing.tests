@@ -87,6 +87,10 @@ pub fn strips(tab: BrowserTab, attribute: Str) -> List<Text> {
   })
 }
 
+pub fn top_strip_length(tab: BrowserTab) -> Int {
+  strips(tab, "width").last()?.to_int() else panic("there's a strip on the floor")
+}
+
 // The fill of one shape in each item of a row.
 pub fn fills(tab: BrowserTab, item: Str, shape: Str) -> List<Text> {
   List.filled_by(tab.count(css(item)), i => {

@@ -1,7 +1,7 @@
 import test_tabs { BrowserTab, css, open_tab, wait }
 import ../playing {
   bowl, day_shown, go_to, is_guide_shown, let_go, open_day, open_stall, reopen_after, settle,
-  strip_count, strips, take_aim,
+  strip_count, strips, take_aim, takings,
 }
 import ./keys { commands }
 
@@ -59,6 +59,18 @@ test "the 0.4 seconds outlast a throw that's over sooner, and a refused press ad
   wait(30ms)
   tab.click("Bowl")
   expect strip_count(tab) == 2
+}
+
+test "taking back a throw ends its 0.4 seconds" {
+  tab = open_day("Friday")
+  let_go(tab, 1, 60, 0)
+  for key in ["z", "up"] {
+    wait(100ms)
+    tab.press(key)
+  }
+
+  settle(tab)
+  expect strips(tab, "width") == ["1400"]
 }
 
 test "a press on the floor that begins within 0.4 seconds bowls if it's let go after them" {
@@ -356,6 +368,17 @@ test "a key between two presses makes the second count if it's a key's, but not 
   expect tab.is_enabled("Take back the throw")
 }
 
+test "a second Enter on Start the day over closes the question, and keeps the day" {
+  tab = open_stall()
+  bowl(tab, 0, 400, 0)
+  tab.press_in("Start the day over", "enter")
+  wait(150ms)
+  expect tab.is_visible("Pack up the stall?")
+  tab.press("enter")
+  wait(1s)
+  expect tab.count(css("dialog")) == 0 and takings(tab) == "12,000 F"
+}
+
 // A key that's held down.
 
 test "holding the key down bowls only once" {
@@ -411,4 +434,22 @@ test "no key makes or takes back a second throw by being held down" {
     tab.key_up(command.keys)
     tab.press("escape")
   }
+}
+
+test "an Enter that's held from the day's last throw chooses nothing in the results" {
+  set_time_limit(120s)
+  tab = open_stall()
+  load_last_bolt(tab)
+  take_aim(tab, 0, 700, 0)
+  tab.focus("Bowl")
+  tab.key_down("enter")
+  for _ in 0..4 {
+    wait(500ms)
+    expect has_results(tab)
+    tab.key_repeat("enter")
+  }
+
+  tab.key_up("enter")
+  wait(1s)
+  expect tab.is_visible("You served 0 of 9 customers")
 }

@@ -1,5 +1,6 @@
-import test_tabs { css }
-import ../playing { bowl, go_to, open_day, open_stall, settle, takings }
+import test_tabs { css, wait }
+import ../playing { bowl, bowl_all, go_to, let_go, open_day, open_stall, settle, takings }
+import ../rules/solutions { mondays_win }
 
 with test_tabs
 
@@ -87,4 +88,20 @@ test "every way out of a day asks first, just when there are throws or a result 
   has_throws_to_lose = way_out != :reload and progress is :rolling | :under_way
   has_result_to_lose = way_out == :reload_unsaved and progress == :closed
   expect was_asked == (has_throws_to_lose or has_result_to_lose)
+}
+
+test "the question outlasts the day that it's about, and Keep playing leaves the stall closed" {
+  set_time_limit(120s)
+  tab = open_stall()
+  bowl_all(tab, mondays_win[..4])
+  let_go(tab, 0, 350, 12)
+  wait(600ms)
+  tab.click("Start the day over")
+  settle(tab)
+  expect tab.is_visible("You served 4 of 4 customers")
+  tab.press("escape")
+  expect tab.count(css(".closing")) == 0 and tab.is_visible("Pack up the stall?")
+  tab.click("Keep playing")
+  expect tab.count(css("dialog")) == 0 and tab.is_visible("See the results")
+  expect takings(tab) == "65,000 F"
 }

@@ -1,5 +1,5 @@
 import test_tabs { css }
-import ../playing { open_stall }
+import ../playing { bowl, faces, open_stall, settle, strip_count, strips }
 
 with test_tabs
 
@@ -54,4 +54,16 @@ test "a second finger neither aims nor bowls" {
   expect tab.value("Aim") == "-45" and tab.count(css(".strip")) == 2
   tab.finger_up()
   expect tab.count(css(".strip")) == 3
+}
+
+test "taking back a throw doesn't call off a press, which then makes that throw again" {
+  tab = open_stall()
+  bowl(tab, 0, 715, 0)
+  tab.point_at(stage, 400.0, 300.0)
+  tab.pointer_down()
+  tab.press("z")
+  expect strip_count(tab) == 2
+  tab.pointer_up()
+  settle(tab)
+  expect strips(tab, "width") == ["600", "600", "180"] and strips(tab, "fill") == faces([1, 2, 0])
 }

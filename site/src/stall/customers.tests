@@ -1,5 +1,8 @@
-import test_tabs { BrowserTab, css }
-import ../playing { bowl, bowl_all, faces, fills, first_words, open_day, open_stall, strips, take_aim, takings, ticked }
+import test_tabs { BrowserTab, css, wait }
+import ../playing {
+  bowl, bowl_all, faces, fills, first_words, let_go, open_day, open_stall, settle, strips, take_aim,
+  takings, ticked,
+}
 import ../rules/aim { Aim }
 import ../rules/days { Day }
 
@@ -131,4 +134,20 @@ test "of those who'd see enough, just the ones who go on to buy get a tick and a
   }
 
   expect ["1 of 1", "1 of 2", "2 of 2"].all(outcome => outcomes.has(outcome))
+}
+
+test "a forecast that's made while a bolt rolls leaves out the strip that's about to be sold" {
+  tab = open_stall()
+  let_go(tab, 0, 400, 0)
+  wait(600ms)
+  take_aim(tab, 0, 200, 0)
+  (ayele, akou) = (".customer:nth-child(2)", ".customer:nth-child(3)")
+  expect first_words(tab.texts(css("{ayele}, {akou}"))) == ["Ayélé", "Akou"]
+
+  // They'd be 7.4 and 4 if Ama left that strip lying.
+  expect tab.texts(css(":is({ayele}, {akou}) .forecast")) == ["→ 7.9 ✓", "→ 5.3"]
+  expect tab.count(css(".strip .roll")) > 0
+  settle(tab)
+  expect at_stall(tab)[..2] == ["Ayélé", "Akou"]
+  expect tab.texts(css(".customer:nth-child(-n + 2) .forecast")) == ["→ 7.9 ✓", "→ 5.3"]
 }

@@ -1,5 +1,8 @@
 import test_tabs { becomes_true, css, wait }
-import ../playing { bowl, bowl_all, go_to, on_offer, open_day, open_pile, open_stall, pile_row, pile_shown, plan_shown, settle, strips, take_aim, takings, ticked, toggle_bolt, toggle_strip }
+import ../playing {
+  bowl, bowl_all, go_to, on_offer, open_day, open_pile, open_stall, pile_row, pile_shown,
+  plan_shown, settle, strips, take_aim, takings, ticked, toggle_bolt, toggle_strip,
+}
 import ../rules/solutions { mondays_win }
 
 with test_tabs

@@ -1,5 +1,8 @@
-import test_tabs { BrowserTab, css }
-import ../playing { bowl, faces, fills, open_day, open_pile, open_stall, pile_row, pile_shown, settle, take_aim }
+import test_tabs { BrowserTab, css, wait }
+import ../playing {
+  bowl, faces, fills, let_go, open_day, open_pile, open_stall, pile_row, pile_shown, settle,
+  take_aim, top_strip_length,
+}
 import ../rules/model { Lie }
 import ../stage/drawing { is_outline_of }
 
@@ -94,4 +97,13 @@ test "the up arrow doesn't bowl from the list" {
   open_pile(tab)
   tab.press_in(css(pile_row(2)), "up")
   expect tab.is_disabled("Take back the throw")
+}
+
+test "a strip that's still unrolling is listed as it will lie" {
+  tab = open_stall()
+  open_pile(tab)
+  let_go(tab, 1, 350, -60)
+  wait(200ms)
+  expect 0 < top_strip_length(tab) < 100
+  expect pile_shown(tab)[0] == "Scarlet Fish 5 m long, 3.1 m² in view"
 }

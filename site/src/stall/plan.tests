@@ -1,5 +1,8 @@
 import test_tabs { BrowserTab, css, wait }
-import ../playing { bowl, bowl_all, open_day, open_stall, plan_shown, settle, strips, take_aim, takings, ticked, toggle_bolt, toggle_strip }
+import ../playing {
+  bowl, bowl_all, open_day, open_stall, plan_shown, settle, strips, take_aim, takings, ticked,
+  toggle_bolt, toggle_strip,
+}
 import ../rules/solutions { mondays_win }
 
 with test_tabs
