@@ -8,6 +8,7 @@ import ./frame/presses
 import ./frame/toolbar { Toolbar }
 import ./frame/week { DayPicker }
 import ./game
+import ./playback
 import ./prints/patterns { Patterns }
 import ./stage/stage { Stage }
 import ./stall/bolts { Bolts }
@@ -33,7 +34,7 @@ view Page() {
       <div class="money">
         <p class="takings">
           <span class="wide-only">"Takings "</span>
-          <b>{francs(game.market.takings())}</b>
+          <b>{francs(playback.market_now.takings())}</b>
           if game.day.target is some(target) { " of {francs(target)}" }
         </p>
         <PlannedRise/>
@@ -45,7 +46,7 @@ view Page() {
       <div class="floor">
         <div class="scene">
           <Stage/>
-          if game.has_closed { <Closing/> } else { <Commentary/> }
+          if game.phase == :closed { <Closing/> } else { <Commentary/> }
         </div>
         <div class="planned"><PlannedSales/></div>
       </div>

@@ -1,6 +1,7 @@
 // Asking a Nana Benz, one of Lomé's great cloth traders, what she would throw.
 import worker
 import ./game
+import ./playback
 import ./rules/advice { Throw }
 import ./rules/aim { Aim }
 
@@ -9,8 +10,8 @@ pub var suggestion: Throw? = none
 pub action ask() {
   skip if running
 
-  if not game.is_between_throws { return }
-  market = copy game.market
+  if game.phase != :between_throws { return }
+  market = copy playback.market_now
 
   // If no worker can start, the page pauses to do the search itself.
   @suggestion = await worker.run(() => advice.suggest(market)) else advice.suggest(market)

@@ -1,6 +1,7 @@
 // The reckoning at the end of a day. It can be put aside, to look at the floor.
 import widgets/dialog
 import ../game
+import ../playback
 import ../records
 import ../rules/days
 import ../rules/market { Market }
@@ -17,18 +18,18 @@ pub view Closing() {
   if @is_open {
     <dialog.Dialog class="results" aria-labelledby="closing-title" on.close={@is_open = false}>
       <div class="closing">
-        <Verdict market={game.market}/>
+        <Verdict market={playback.market_now}/>
         if records.is_unsaved(game.day) {
           <p class="alert warning" role="alert">
             "This result couldn't be saved, so it will be lost when you leave the page."
           </p>
         }
         <div class="buyers">
-          for sale in game.market.sales key sale.customer.id {
+          for sale in playback.market_now.sales key sale.customer.id {
             <div><Portrait id={sale.customer.id} print={sale.customer.print} is_pleased/></div>
           }
         </div>
-        <Accounts market={game.market}/>
+        <Accounts market={playback.market_now}/>
         <Choices/>
       </div>
     </dialog.Dialog>
@@ -75,7 +76,7 @@ view Accounts(market: Market) {
 }
 
 view Choices() {
-  is_won = game.market.line.is_empty()
+  is_won = playback.market_now.line.is_empty()
 
   <div class="row choices">
     <button class="ghost" on.click={game.undo()}>"Take back a throw"</button>

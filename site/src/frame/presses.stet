@@ -21,7 +21,7 @@ var is_second_half = false
 var is_too_soon = false
 
 // The results may open while a press that came too soon is still held.
-live is_dropped = @is_second_half or (@is_too_soon and game.has_closed)
+live is_dropped = @is_second_half or (@is_too_soon and game.phase == :closed)
 
 pub fn listen() {
   window.on_keydown(event => press_key(event), capture: true)

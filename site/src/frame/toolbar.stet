@@ -7,7 +7,7 @@ import ./week
 
 pub view Toolbar() {
   <div class="tools">
-    <Tool label="Ask Nana Benz" aria-disabled={not game.is_between_throws} on.click={hint.ask()}>
+    <Tool label="Ask Nana Benz" aria-disabled={game.phase != :between_throws} on.click={hint.ask()}>
       <Icon name={icons.lightbulb}/>
     </Tool>
     <Tool label="Take back the throw" disabled={not game.has_begun} on.click={game.undo()}>

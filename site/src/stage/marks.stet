@@ -2,6 +2,7 @@
 // the pile's list, and a tag on each that's on offer.
 import ../game
 import ../motion
+import ../playback
 import ../rules/course { cloth_width, half_width }
 import ../rules/strip { Strip }
 import ../rules/vector { Vector }
@@ -26,9 +27,10 @@ pub view Edges() {
 }
 
 pub view Labels() {
-  live offered: List<Strip> = game.market.pile.layers
+  live offered: List<Strip> = playback.market_now.pile.layers
     .filter(
-      layer => game.market.is_on_offer(:strip(layer.throw)) and motion.moving?.throw != layer.throw
+      layer => playback.market_now.is_on_offer(:strip(layer.throw))
+        and motion.moving?.throw != layer.throw
     )
     .map(layer => layer.strip)
 

@@ -2,6 +2,7 @@
 import ../game
 import ../hint
 import ../motion
+import ../playback
 import ../rules/floor
 import ./cloth { Cloth }
 import ./guide { Arrow, Guide }
@@ -13,7 +14,7 @@ import ./seller { Seller }
 import ./sold { Outline, PriceTag }
 
 pub view Stage() {
-  strips = game.market.pile.layers.size.with_noun("strip", "strips")
+  strips = playback.market_now.pile.layers.size.with_noun("strip", "strips")
 
   <svg
     id="stage"
@@ -30,20 +31,20 @@ pub view Stage() {
     <Ground/>
     <WithinWalls/>
     <Walls/>
-    <Baskets baskets={game.market.baskets}/>
+    <Baskets baskets={playback.market_now.baskets}/>
     <Seller aim={game.aim} bolt={game.held}/>
     <Labels/>
-    if game.selling is some(sale) { <PriceTag key={sale.customer.id} sale={sale}/> }
+    if playback.selling is some(sale) { <PriceTag key={sale.customer.id} sale={sale}/> }
   </svg>
 }
 
 view WithinWalls() {
   <clipPath id="within-walls"><rect width={floor.width} height={floor.depth}/></clipPath>
   <g clip-path="url(#within-walls)">
-    for layer in game.market.pile.layers {
+    for layer in playback.market_now.pile.layers {
       <Cloth strip={layer.strip} length={motion.length_of(layer)}/>
     }
-    if game.selling is some(sale) {
+    if playback.selling is some(sale) {
       <Outline strip={sale.layer.strip} length={motion.length_of(sale.layer)}/>
     }
     if game.planned is some(planned) { <Guide strip={planned}/> }

@@ -1,6 +1,7 @@
 // The seller's stock, and the controls for throwing it.
 import ../frame/keys
 import ../game
+import ../playback
 import ../rules/aim { leftmost, rightmost, widest_angle }
 import ../rules/strip { Bolt }
 import ../words { meters }
@@ -8,7 +9,7 @@ import ./offer { OfferButton }
 import ./queue { Queue, Waiting }
 
 pub view Bolts() {
-  at_hand = game.market.at_hand()
+  at_hand = playback.market_now.at_hand()
 
   <section aria-labelledby="bolts-title">
     <h2 id="bolts-title">"Your bolts"</h2>
@@ -24,8 +25,8 @@ pub view Bolts() {
       }
       if at_hand.is_empty() { <p class="muted">"You've thrown them all."</p> }
     </div>
-    <Queue label="Next up" count={game.market.bolts.size - at_hand.size}>
-      for i, bolt in game.market.bolts[at_hand.size..] key i {
+    <Queue label="Next up" count={playback.market_now.bolts.size - at_hand.size}>
+      for i, bolt in playback.market_now.bolts[at_hand.size..] key i {
         <Waiting print={bolt.print} amount={meters(bolt.length)}/>
       }
     </Queue>

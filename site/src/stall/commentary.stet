@@ -2,6 +2,7 @@
 import ../frame/keys
 import ../game
 import ../hint
+import ../playback
 import ../rules/market { Sale }
 import ../rules/strip { Bolt, Strip }
 import ../words { francs, meters }
@@ -11,13 +12,16 @@ pub view Commentary() {
 }
 
 fn latest_news() -> Text {
-  if game.is_playing_out { return "" }
+  if game.phase.is_playing_out { return "" }
   if hint.ask.running { return "Nana Benz is looking over your floor…" }
-  if hint.suggestion is some(throw) { return describe_advice(game.market.at_hand()[throw.slot]) }
+  if hint.suggestion is some(throw) {
+    return describe_advice(playback.market_now.at_hand()[throw.slot])
+  }
+
   if not game.has_begun { return game.day.lesson }
-  sales = game.market.sales[game.market.sales.size - game.market.chain..]
+  sales = playback.market_now.sales[playback.market_now.sales.size - playback.market_now.chain..]
   if not sales.is_empty() { return sales.map(sale => describe_sale(sale)).join(" ") }
-  game.market.pile.layers.last().map(layer => describe_throw(layer.strip)) else ""
+  playback.market_now.pile.layers.last().map(layer => describe_throw(layer.strip)) else ""
 }
 
 fn describe_advice(bolt: Bolt) -> Text {

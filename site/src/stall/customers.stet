@@ -1,12 +1,13 @@
 // The customers at the stall, with how much each can see now, and would see after the next throw.
 import ../game
+import ../playback
 import ../rules/market { Customer }
 import ../words { area_figure, square_meters }
 import ./portrait { Portrait }
 import ./queue { Queue, Waiting }
 
 pub view Customers() {
-  at_stall = game.market.at_stall()
+  at_stall = playback.market_now.at_stall()
 
   <section aria-labelledby="customers-title">
     <h2 id="customers-title">"Customers"</h2>
@@ -14,8 +15,8 @@ pub view Customers() {
       for customer in at_stall { <Card customer={customer}/> }
       if at_stall.is_empty() { <p class="nobody muted">"Everybody has her cloth."</p> }
     </div>
-    <Queue label="In line" count={game.market.line.size - at_stall.size}>
-      for customer in game.market.line[at_stall.size..] {
+    <Queue label="In line" count={playback.market_now.line.size - at_stall.size}>
+      for customer in playback.market_now.line[at_stall.size..] {
         <Waiting
           print={customer.print}
           amount={square_meters(customer.wants)}
@@ -27,10 +28,10 @@ pub view Customers() {
 }
 
 view Card(customer: Customer) {
-  seen = game.areas[customer.print]
+  seen = playback.areas_now[customer.print]
   has_forecast = game.has_forecast(customer)
   expected = if has_forecast { game.forecast[customer.print] } else { seen }
-  is_buying = game.selling?.customer == customer
+  is_buying = playback.selling?.customer == customer
   would_buy = game.would_buy(customer)
   is_won_over = if has_forecast { would_buy } else { seen >= customer.wants }
 

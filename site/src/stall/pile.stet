@@ -1,6 +1,7 @@
 // The list of the strips on the floor, which the player can open.
 import icons { Icon }
 import ../game
+import ../playback
 import ../rules/pile { Layer }
 import ../spotlight
 import ../words { meters, square_meters }
@@ -22,7 +23,7 @@ pub view PileList() {
     <button class="opener" aria-label="The pile" aria-expanded={@is_open} on.click={toggle()}>
       <Icon name={icons.layers}/>
       "The pile "
-      <small>{game.market.pile.layers.size.with_noun("strip", "strips")}</small>
+      <small>{playback.market_now.pile.layers.size.with_noun("strip", "strips")}</small>
       <Icon name={if @is_open { icons.chevron_up } else { icons.chevron_down }}/>
     </button>
     if @is_open { <Rows/> }
@@ -30,8 +31,8 @@ pub view PileList() {
 }
 
 view Rows() {
-  live layers = game.market.pile.layers
-  live areas = game.market.pile.layer_areas()
+  live layers = playback.market_now.pile.layers
+  live areas = playback.market_now.pile.layer_areas()
 
   if @layers.is_empty() {
     <p class="muted">"There's no cloth on the floor."</p>
