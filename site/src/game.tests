@@ -1,7 +1,8 @@
 import test_tabs { BrowserTab, becomes_true, css, wait }
 import ./playing {
   day_shown, let_go, on_offer, open_day, open_pile, open_stall, pile_shown, plan_shown,
-  reopen_on_nights_last_bolt, settle, strip_count, strips, takings, toggle_bolt, top_strip_length,
+  reopen_on_nights_last_bolt, settle, strip_count, strips, take_aim, takings, toggle_bolt,
+  top_strip_length,
 }
 import ./rules/solutions { mondays_win }
 
@@ -89,7 +90,7 @@ test "a spare bolt can't be thrown while the winning throw plays out" {
     wait(600ms)
   }
 
-  playing.take_aim(tab, 1, 400, 0)
+  take_aim(tab, 1, 400, 0)
   expect tab.is_disabled("Bowl") and tab.count(css(".guide, .closing")) == 0
   tab.press_in("Bowl", "up")
   settle(tab)
@@ -149,7 +150,7 @@ test "a day that's hurried has the plans, the end and the take-backs of one that
   while tab.count(css(".closing")) == 0 {
     (wanted, stand, angle) = aims[played.size % aims.size]
     place = min(wanted, tab.count(css(".bolt")) - 1)
-    playing.take_aim(tab, place, stand, angle)
+    take_aim(tab, place, stand, angle)
     played.push((place, stand, angle, plan_and_ticks(tab), day_shown(tab)))
     tab.click("Bowl")
     settle(tab)
@@ -165,7 +166,7 @@ test "a day that's hurried has the plans, the end and the take-backs of one that
   pauses = each([410ms, 410ms, 410ms], [2600ms, 1800ms, 3400ms])
   for i, (place, stand, angle, planned_then, _) in played {
     expect becomes_true(10s, () => tab.count(css(".bolt")) > place)
-    playing.take_aim(tab, place, stand, angle)
+    take_aim(tab, place, stand, angle)
     expect plan_and_ticks(tab) == planned_then
     tab.click("Bowl")
     wait(pauses[i % pauses.size])

@@ -1,7 +1,7 @@
 // Asking a Nana Benz, one of Lomé's great cloth traders, what she would throw.
 import worker
+import ./aiming
 import ./game
-import ./playback
 import ./rules/advice { Throw }
 import ./rules/aim { Aim }
 
@@ -11,13 +11,12 @@ pub action ask() {
   skip if running
 
   if game.phase != :between_throws { return }
-  market = copy playback.market_now
+  market = copy game.market_for_next_throw
 
   // If no worker can start, the page pauses to do the search itself.
   @suggestion = await worker.run(() => advice.suggest(market)) else advice.suggest(market)
   throw = @suggestion else return
-  game.pick_up(throw.slot)
-  game.take_aim(throw.aim)
+  aiming.line_up(throw.slot, throw.aim)
 }
 
 pub fn forget() {

@@ -7,10 +7,13 @@ import ./rules/market { Offers }
 
 const storage_key = "wax-prints.day"
 
+// The day that was under way as the page opened, if there was one.
+pub var reopened = reopen()
+
 // Whether this tab's latest throws or offers couldn't be saved.
 pub var has_failed = false
 
-pub fn reopen() -> Progress? {
+fn reopen() -> Progress? {
   text = try Storage.get(:local, storage_key)
   (try json.try_decode<Diary>(text)).replay()
 }

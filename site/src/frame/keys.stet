@@ -1,4 +1,5 @@
 import widgets/shortcuts { Command, Listener }
+import ../aiming
 import ../game
 import ../hint
 import ../stage/pointer
@@ -32,10 +33,10 @@ pub fn keep_arrows(event: KeyEvent) {
 pub fn press(event: KeyEvent) {
   order = @listener.press(event, commands) else return
   match order {
-    :turn(degrees) => game.turn_to(game.aim.angle + degrees)
-    :walk(distance) => game.walk_to(game.aim.stand + distance)
-    :pick_up(slot) => game.pick_up(slot)
-    :offer => if not event.repeat { game.toggle_offer(:bolt(game.slot)) }
+    :turn(degrees) => aiming.turn_to(aiming.aim.angle + degrees)
+    :walk(distance) => aiming.walk_to(aiming.aim.stand + distance)
+    :pick_up(slot) => aiming.pick_up(slot)
+    :offer => if not event.repeat { game.toggle_offer(:bolt(aiming.slot)) }
     :bowl => if not event.repeat { game.bowl() }
     :call_off => pointer.cancel()
     :undo => if not event.repeat { game.undo() }

@@ -1,6 +1,6 @@
 // What's drawn over the cloth: the strips that the plan would sell, the one that's picked out in
 // the pile's list, and a tag on each that's on offer.
-import ../game
+import ../forecast
 import ../motion
 import ../playback
 import ../rules/course { cloth_width, half_width }
@@ -15,7 +15,7 @@ const sale_colors: List<Literal> = ["#ffe14d", "#7df9ff", "#ff9ff3", "#b6ff6b"]
 // Strips often lie edge to edge, so each sale's outline and number share a color of their own.
 pub fn sale_color(place: Int) -> Literal { sale_colors[place % sale_colors.size] }
 
-live sold: List<Strip> = game.plan?.sales.map(sale => sale.layer.strip) else []
+live sold: List<Strip> = forecast.plan?.sales.map(sale => sale.layer.strip) else []
 
 pub view Edges() {
   <g class="would-sell">

@@ -1,5 +1,6 @@
 // What a mouse or a finger does on the stage. Ahead of the seller it aims, and letting go bowls.
 // Beside her, it walks her along the wall.
+import ../aiming
 import ../game
 import ../rules/floor
 import ../rules/vector { Vector }
@@ -15,7 +16,7 @@ fn place_of(event: PointerEvent) -> Vector {
 }
 
 fn is_ahead(place: Vector) -> Bool {
-  -wall <= place.x <= floor.width + wall and -wall <= place.y < game.aim.start().y
+  -wall <= place.x <= floor.width + wall and -wall <= place.y < aiming.aim.start().y
 }
 
 pub fn press(event: PointerEvent) {
@@ -32,9 +33,9 @@ pub fn follow(event: PointerEvent) {
   if is_second_finger(event) { return }
   place = place_of(event)
   if @grip?.gesture == :walking {
-    game.walk_to(place.x)
+    aiming.walk_to(place.x)
   } else if is_ahead(place) {
-    if @grip is none { game.hover_at(place) } else { game.aim_at(place) }
+    if @grip is none { aiming.hover_at(place) } else { aiming.aim_at(place) }
   }
 }
 

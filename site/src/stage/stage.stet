@@ -1,5 +1,5 @@
 // The market floor, seen from above. One unit of the drawing is a centimeter.
-import ../game
+import ../aiming
 import ../hint
 import ../motion
 import ../playback
@@ -32,7 +32,7 @@ pub view Stage() {
     <WithinWalls/>
     <Walls/>
     <Baskets baskets={playback.market_now.baskets}/>
-    <Seller aim={game.aim} bolt={game.held}/>
+    <Seller aim={aiming.aim} bolt={aiming.held}/>
     <Labels/>
     if playback.selling is some(sale) { <PriceTag key={sale.customer.id} sale={sale}/> }
   </svg>
@@ -47,7 +47,7 @@ view WithinWalls() {
     if playback.selling is some(sale) {
       <Outline strip={sale.layer.strip} length={motion.length_of(sale.layer)}/>
     }
-    if game.planned is some(planned) { <Guide strip={planned}/> }
+    if aiming.guide_strip is some(strip) { <Guide strip={strip}/> }
     <Edges/>
     if hint.suggestion is some(throw) { <Arrow aim={throw.aim}/> }
   </g>

@@ -1,4 +1,5 @@
 // The seller's stock, and the controls for throwing it.
+import ../aiming
 import ../frame/keys
 import ../game
 import ../playback
@@ -38,8 +39,8 @@ view BoltButton(slot: Int, bolt: Bolt) {
   <button
     class="bolt plain"
     aria-label="{game.prints[bolt.print].name()}, {meters(bolt.length)}"
-    aria-pressed={slot == game.slot}
-    on.click={game.pick_up(slot)}
+    aria-pressed={slot == aiming.slot}
+    on.click={aiming.pick_up(slot)}
   >
     <svg viewBox="0 -26 104 52" preserveAspectRatio="xMidYMid slice" aria-hidden="true">
       <rect y="-26" width="104" height="52" fill="url(#face-{bolt.print})"/>
@@ -56,8 +57,8 @@ view Controls() {
         type="range"
         min={leftmost}
         max={rightmost}
-        value={game.aim.stand}
-        on.input={game.walk_to(value)}
+        value={aiming.aim.stand}
+        on.input={aiming.walk_to(value)}
         on.keydown={keys.keep_arrows(event)}
       />
     </label>
@@ -68,8 +69,8 @@ view Controls() {
         min={-widest_angle}
         max={widest_angle}
         step="0.5"
-        value={game.aim.angle}
-        on.input={game.turn_to(value)}
+        value={aiming.aim.angle}
+        on.input={aiming.turn_to(value)}
         on.keydown={keys.keep_arrows(event)}
       />
     </label>

@@ -6,6 +6,7 @@ import ../playback
 import ../rules/market { Sale }
 import ../rules/strip { Bolt, Strip }
 import ../words { francs, meters }
+import ./names { name_of }
 
 pub view Commentary() {
   <p class="commentary" role="status" on.keydown={keys.keep_arrows(event)}>{latest_news()}</p>
@@ -33,7 +34,7 @@ fn describe_sale(sale: Sale) -> Text {
   bonus = if sale.bonus > 0 { ", with a chain bonus of {francs(sale.bonus)}" } else { "" }
   discount = if sale.is_discounted { " at a discount" } else { "" }
   length = meters(sale.layer.strip.length)
-  "{game.name_of(sale.customer)} bought {length} for {francs(sale.price)}{discount}{bonus}."
+  "{name_of(sale.customer)} bought {length} for {francs(sale.price)}{discount}{bonus}."
 }
 
 fn describe_throw(strip: Strip) -> Text {

@@ -1,8 +1,10 @@
 // The customers at the stall, with how much each can see now, and would see after the next throw.
+import ../forecast
 import ../game
 import ../playback
 import ../rules/market { Customer }
 import ../words { area_figure, square_meters }
+import ./names { name_of }
 import ./portrait { Portrait }
 import ./queue { Queue, Waiting }
 
@@ -20,7 +22,7 @@ pub view Customers() {
         <Waiting
           print={customer.print}
           amount={square_meters(customer.wants)}
-          is_ticked={game.would_buy(customer)}
+          is_ticked={forecast.would_buy(customer)}
         />
       }
     </Queue>
@@ -29,17 +31,17 @@ pub view Customers() {
 
 view Card(customer: Customer) {
   seen = playback.areas_now[customer.print]
-  has_forecast = game.has_forecast(customer)
-  expected = if has_forecast { game.forecast[customer.print] } else { seen }
+  foreseen = forecast.area_for(customer)
+  expected = foreseen else seen
   is_buying = playback.selling?.customer == customer
-  would_buy = game.would_buy(customer)
-  is_won_over = if has_forecast { would_buy } else { seen >= customer.wants }
+  would_buy = forecast.would_buy(customer)
+  is_won_over = if foreseen is none { seen >= customer.wants } else { would_buy }
 
   <article class="customer" class.buying={is_buying}>
     <div class="portrait">
       <Portrait id={customer.id} print={customer.print} is_pleased={is_buying or is_won_over}/>
     </div>
-    <h3>{game.name_of(customer)} " " <small>{game.prints[customer.print].name()}</small></h3>
+    <h3>{name_of(customer)} " " <small>{game.prints[customer.print].name()}</small></h3>
     if is_buying {
       <Meter customer={customer} seen={customer.wants} expected={customer.wants}/>
       <p class="figures"><b>"“I'll take it!”"</b></p>

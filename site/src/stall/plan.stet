@@ -1,14 +1,15 @@
 // The sales that the throw being aimed would make, and what they'd add to the takings.
+import ../forecast
 import ../frame/keys
-import ../game
 import ../rules/market { Sale, spare_bolt_bonus }
 import ../rules/plan { Plan }
 import ../stage/marks { sale_color }
 import ../words { francs, meters }
+import ./names { name_of }
 
 pub view PlannedSales() {
   <section class="plan" aria-label="The plan">
-    if game.plan is some(plan) {
+    if forecast.plan is some(plan) {
       if plan.sales.is_empty() {
         <p class="muted">"Nobody would buy on this throw."</p>
       } else {
@@ -22,7 +23,7 @@ pub view PlannedSales() {
 // A phone has to scroll to the list, so there the total is shown under the takings too.
 pub view PlannedRise() {
   <p class="rise">
-    if game.plan is some(plan) {
+    if forecast.plan is some(plan) {
       "This throw "
       if plan.sales.is_empty() { "sells nothing" } else { <b>"+{francs(plan.total)}"</b> }
     }
@@ -45,7 +46,7 @@ view Row(place: Int, sale: Sale) {
   <li>
     <span class="order" style.background-color={sale_color(place)}>"{place + 1}"</span>
     <span>
-      " " <b>{game.name_of(sale.customer)}</b>
+      " " <b>{name_of(sale.customer)}</b>
       " {meters(sale.layer.strip.length)} for {francs(sale.price)}"
       <small>
         if sale.is_discounted { " at a discount" }
