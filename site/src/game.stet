@@ -1,4 +1,4 @@
-// The day that's being played.
+// The day that's being played, and the moves that change it. Each move is made whole and at once.
 import ./aiming
 import ./hint
 import ./kept
@@ -6,26 +6,26 @@ import ./playback
 import ./prints/print
 import ./records
 import ./rules/days { Day }
-import ./rules/diary { Turn }
-import ./rules/market { Lot, Market }
+import ./rules/diary { Progress, Turn }
+import ./rules/market { Lot }
 
 // Nothing bowls for this long after a throw, so that a double click or tap throws one bolt.
 const recovery_time = 400ms
 
-pub var day = kept.reopened?.day else records.first_unfinished()
-pub var seed = kept.reopened?.seed else seed_for(@day)
-var history: List<Turn> = kept.reopened?.history else []
+// Only `move_to` changes this.
+var progress = kept.reopened else deal(records.first_unfinished())
+
+pub live day = @progress.day
+pub live seed = @progress.seed
+pub live prints = print.generate(@seed)
 
 // The market with every throw so far and all of its sales made. While a throw plays out, it's ahead
 // of `playback.market_now`, which is what the page shows.
-pub var market_for_next_throw = kept.reopened?.market else @day.open(@seed)
+pub live market_for_next_throw = @progress.market
 
-pub live prints = print.generate(@seed)
-pub live has_begun = not @history.is_empty()
-
-// Where the day has got to, as it's shown. She needn't wait for a throw to end before her next, so
-// she has one to aim in the middle of any throw but her last. At night, a throw is her last only
-// until its first sale has brought more bolts to hand.
+// Where the day has got to, as it's shown. She needn't wait for a throw to end, so she can aim the
+// next in the middle of any throw but her last. At night, the throw of her last bolt turns into a
+// `mid_throw` once a sale has brought more to hand.
 pub table Phase  | is_playing_out: Bool | has_next_throw: Bool {
   between_throws | false                | true
   mid_throw      | true                 | true
@@ -41,42 +41,27 @@ pub live phase: Phase = if not playback.play_out.running {
   :mid_throw
 }
 
-// Whether leaving the day would lose any throws.
-pub live is_under_way = @has_begun and @phase != :closed
+pub live has_begun = not @progress.history.is_empty()
+pub live has_throws_to_lose = @has_begun and @phase != :closed
 
+// Whether it's too soon after a throw for another.
 pub live is_recovering = recover.running
 pub live can_bowl = @phase.has_next_throw and not @is_recovering
 
 pub fn toggle_offer(lot: Lot) {
   if @phase != :between_throws { return }
-  @market_for_next_throw.toggle_offer(lot)
-
-  // Her advice was for the offers as they stood.
-  hint.forget()
-
-  // If this tab has no day under way, then what's kept is another tab's.
-  if @is_under_way {
-    kept.save(@day, @seed, @history, @market_for_next_throw.offers)
-  }
+  var next = copy @progress
+  next.market.toggle_offer(lot)
+  move_to(next)
 }
 
 pub fn bowl() {
   if not @can_bowl { return }
-
-  // A throw and its result are saved before it's shown, since the player may not stay to watch.
   turn = Turn { market: @market_for_next_throw, slot: aiming.slot, aim: aiming.aim }
-  after = turn.market.after(turn.slot, turn.aim)
-  @history.push(turn)
-  if after.is_over() {
-    // If storage is full, the result needs the room that the day has been taking.
-    kept.forget()
-    records.enter(@day, after)
-  } else {
-    kept.save(@day, @seed, @history, after.offers)
-  }
-
-  hint.forget()
-  @market_for_next_throw = after
+  var next = copy @progress
+  next.history.push(turn)
+  next.market.play(turn.slot, turn.aim)
+  move_to(next)
   aiming.let_go()
   recover()
   playback.play_out(turn)
@@ -90,32 +75,43 @@ action recover() {
 }
 
 pub fn undo() {
-  turn = @history.pop() else return
-  kept.save(@day, @seed, @history, turn.market.offers)
-  resume(turn.market)
+  var history = copy @progress.history
+  turn = history.pop() else return
+  jump_to(Progress { ..@progress, history, market: turn.market })
   aiming.line_up(turn.slot, turn.aim)
 }
 
 pub fn open(chosen: Day) {
-  @day = chosen
-  @seed = seed_for(chosen)
-  start_over()
-}
-
-fn seed_for(chosen: Day) -> Int { chosen.seed else Random.below(days.night_deals) }
-
-pub fn start_over() {
-  // If this tab has no day under way, then what's kept is another tab's.
-  if @is_under_way { kept.forget() }
-  @history.clear()
-  resume(@day.open(@seed))
+  jump_to(deal(chosen))
   aiming.start_afresh()
 }
 
-// Drops any throw or sale that's under way.
-fn resume(market: Market) {
+// A night keeps its deal.
+pub fn start_over() {
+  jump_to(morning(@day, @seed))
+  aiming.start_afresh()
+}
+
+fn deal(chosen: Day) -> Progress {
+  morning(chosen, chosen.seed else Random.below(days.night_deals))
+}
+
+fn morning(chosen: Day, deal_seed: Int) -> Progress {
+  Progress { day: chosen, seed: deal_seed, history: [], market: chosen.open(deal_seed) }
+}
+
+// A move is saved before it's shown, since the player may not stay to watch.
+fn move_to(take next: Progress) {
+  kept.update(next, @has_throws_to_lose)
+  @progress = next
+
+  // Nana Benz's advice was for the floor and the offers as they stood.
+  hint.forget()
+}
+
+// A move that leaves the latest throw behind, even if that's still playing out.
+fn jump_to(take next: Progress) {
+  move_to(next)
   playback.stop()
   recover.stop()
-  hint.forget()
-  @market_for_next_throw = market
 }

@@ -1,9 +1,8 @@
 // The one day under way that the browser keeps. It's read only as the page opens, and is always
 // replaced whole, so that no tab changes another's game or mixes their throws.
 import json
-import ./rules/days { Day }
-import ./rules/diary { Diary, Progress, Turn }
-import ./rules/market { Offers }
+import ./records
+import ./rules/diary { Diary, Progress }
 
 const storage_key = "wax-prints.day"
 
@@ -18,15 +17,28 @@ fn reopen() -> Progress? {
   (try json.try_decode<Diary>(text)).replay()
 }
 
-pub fn save(day: Day, seed: Int, history: [Turn], offers: Offers) {
-  if history.is_empty() { return forget() }
-  @has_failed = not Storage.set(:local, storage_key, json.encode(Diary(day, seed, history, offers)))
+// Decides what's kept after any move, which has led to `progress`.
+pub fn update(progress: Progress, had_throws_to_lose: Bool) {
+  if progress.market.is_over() {
+    // If storage is full, the result needs the room that the day has been taking.
+    forget()
+    records.enter(progress.day, progress.market)
+  } else if not progress.history.is_empty() {
+    save(Diary(progress.day, progress.seed, progress.history, progress.market.offers))
+  } else if had_throws_to_lose {
+    // Unless this tab had a day under way, what's kept is another tab's, and is left alone.
+    forget()
+  }
+}
+
+fn save(diary: Diary) {
+  @has_failed = not Storage.set(:local, storage_key, json.encode(diary))
 
   // An older copy would reopen on a day that the player didn't leave, with bolts given back.
   if @has_failed { _ = Storage.set(:local, storage_key, none) }
 }
 
-pub fn forget() {
+fn forget() {
   _ = Storage.set(:local, storage_key, none)
   @has_failed = false
 }

@@ -54,7 +54,7 @@ task ask_before_leaving {
 }
 
 fn may_clear_floor(take accept: Text) -> Bool {
-  if not game.is_under_way { return true }
+  if not game.has_throws_to_lose { return true }
   await dialog.confirm(
     "Pack up the stall?",
     detail: "The throws that you've made today will be lost.",
