@@ -9,6 +9,10 @@ import ../stall/portrait { Portrait }
 import ../words { francs }
 import ./stars { Stars }
 
+const results_id = "results"
+
+pub fn are_results_open() -> Bool { not Window.find("#{results_id}", "id").is_empty() }
+
 pub view Closing() {
   var is_open = true
 
@@ -16,7 +20,12 @@ pub view Closing() {
     "The stall has closed. " <button on.click={@is_open = true}>"See the results"</button>
   </p>
   if @is_open {
-    <dialog.Dialog class="results" aria-labelledby="closing-title" on.close={@is_open = false}>
+    <dialog.Dialog
+      id={results_id}
+      class="results"
+      aria-labelledby="closing-title"
+      on.close={@is_open = false}
+    >
       <div class="closing">
         <Verdict market={playback.market_now}/>
         if records.is_unsaved(game.day) {

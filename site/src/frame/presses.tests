@@ -243,13 +243,13 @@ test "a double tap on Start over leaves nothing to take back" {
   expect tab.count(css("dialog")) == 0 and tab.is_disabled("Take back the throw")
 }
 
-type Cover = question | list | help | results
+type Popup = question | list | help | results
 
 // Leaves one bolt at hand, or none under the results. Bowl had the focus, and will get it back.
-fn put_up(tab: BrowserTab, cover: Cover) {
+fn put_up(tab: BrowserTab, popup: Popup) {
   wait(1s)
   tab.focus("Bowl")
-  match cover {
+  match popup {
     :question => tab.click("Start the day over")
     :list => tab.click(css(".day-picker"))
     :help => tab.press("?")
@@ -260,7 +260,7 @@ fn put_up(tab: BrowserTab, cover: Cover) {
 }
 
 // Each way to close something by pressing it, or by pressing a control that it's keeping her from.
-const closers: List<(Cover, Text)> = [
+const closers: List<(Popup, Text)> = [
   (:question, "Keep playing"),
   (:question, "Start over"),
   (:list, css("[role=option] .title", text: "Saturday")),
@@ -284,27 +284,27 @@ fn state_of(tab: BrowserTab) -> List<Text> {
 
 test "whatever a click or a tap closes, a second one changes nothing" {
   set_time_limit(5m)
-  (cover, target) = each(closers)
+  (popup, target) = each(closers)
   tab = open_stall()
   for is_finger in [false, true] {
     load_last_bolt(tab)
-    put_up(tab, cover)
+    put_up(tab, popup)
 
     // It has to be scrolled to.
     if target == "Back to the stall" { tab.focus(target) }
     (x, y) = middle_of(tab, target)
     press: Press = if is_finger { :finger(x, y) } else { :mouse(x, y) }
-    covered = state_of(tab)
+    while_open = state_of(tab)
     hold(tab, press, 80ms)
 
     // A mouse that rests on the floor aims, whether or not it's pressed.
     if not is_finger { move_mouse(tab, x, y + 1.0) }
     wait(380ms)
-    uncovered = state_of(tab)
-    expect uncovered != covered
+    once_closed = state_of(tab)
+    expect once_closed != while_open
     hold(tab, if is_finger { :finger(x, y + 1.0) } else { :mouse(x, y + 1.0) }, 200ms)
     wait(1s)
-    expect state_of(tab) == uncovered
+    expect state_of(tab) == once_closed
   }
 }
 
@@ -331,16 +331,16 @@ test "a press bowls at once if it's a key, or over 30 pixels or 0.4 seconds from
 
 test "a key that's pressed twice doesn't go on to the control that gets the focus" {
   set_time_limit(5m)
-  (cover, target) = each(
-    (Cover.help, "Back to the stall"),
-    (Cover.results, "Take back a throw"),
-    (Cover.results, "Play again"),
-    (Cover.results, "See the results"),
+  (popup, target) = each(
+    (Popup.help, "Back to the stall"),
+    (Popup.results, "Take back a throw"),
+    (Popup.results, "Play again"),
+    (Popup.results, "See the results"),
   )
   tab = open_stall()
   for key in ["enter", "space"] {
     load_last_bolt(tab)
-    put_up(tab, cover)
+    put_up(tab, popup)
     if target == "See the results" { tab.press("escape") }
     tab.press_in(target, key)
     wait(390ms)
