@@ -1,5 +1,7 @@
 import test_tabs { BrowserTab, css, wait }
-import ./playing { bowl, bowl_all, go_to, lose_monday, open_day, open_stall, settle, take_aim }
+import ./playing {
+  bowl, bowl_all, go_to, lose_monday, open_day, open_stall, reopen_after, settle, take_aim,
+}
 import ./rules/solutions { mondays_win, solution }
 
 with test_tabs
@@ -192,4 +194,23 @@ test "full storage brings no warning if a better result is kept already" {
   expect not tab.has_text(css("body"), "couldn't be saved")
   tab.reload()
   expect tab.browser_messages() == [] and is_stored(tab, mondays)
+}
+
+test "a result is saved beside one that this tab hasn't heard of" {
+  set_time_limit(120s)
+  tab = open_stall()
+  reopen_after(tab, :monday, mondays_win[..4])
+  tab.store(:local, storage_key, `{"by_day":{` + fridays + "}}", is_heard: false)
+  bowl_all(tab, mondays_win[4..])
+  expect is_stored(tab, fridays) and is_stored(tab, mondays)
+  expect not tab.has_text(css(".closing"), "couldn't be saved")
+}
+
+test "records that can't be read are set aside when a result replaces them" {
+  set_time_limit(120s)
+  tab = open_stall()
+  tab.store(:local, storage_key, "[nonsense")
+  reopen_after(tab, :monday, mondays_win[..4])
+  bowl_all(tab, mondays_win[4..])
+  expect is_stored(tab, mondays) and tab.stored(:local, "{storage_key}.unread") == "[nonsense"
 }
