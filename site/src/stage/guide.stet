@@ -1,21 +1,19 @@
 import ../rules/aim { Aim }
-import ../rules/course { cloth_width, half_width }
 import ../rules/strip { Strip }
-import ./cloth { InPanel }
+import ./panels { Band, OverPanels }
 
 // Chalks out where a strip would lie. The parts that would be face down are dark.
 pub view Guide(strip: Strip) {
   <g class="guide">
-    for i, panel in strip.panels() key i {
-      <InPanel panel={panel}>
-        <rect
-          y={-half_width}
-          width={panel.length}
-          height={cloth_width}
+    <OverPanels strip={strip}>
+      view shape(panel) {
+        <Band
+          class="chalk"
+          length={strip.length}
           fill={if panel.side() == :face { "url(#face-{strip.bolt.print})" } else { "#1c1633" }}
         />
-      </InPanel>
-    }
+      }
+    </OverPanels>
   </g>
 }
 

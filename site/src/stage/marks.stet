@@ -3,12 +3,11 @@
 import ../forecast
 import ../motion
 import ../playback
-import ../rules/course { cloth_width, half_width }
 import ../rules/strip { Strip }
 import ../rules/vector { Vector }
 import ../spotlight
-import ./cloth { InPanel }
 import ./labels
+import ./panels { Band, OverPanels }
 
 const sale_colors: List<Literal> = ["#ffe14d", "#7df9ff", "#ff9ff3", "#b6ff6b"]
 
@@ -17,12 +16,12 @@ pub fn sale_color(place: Int) -> Literal { sale_colors[place % sale_colors.size]
 
 live sold: List<Strip> = forecast.plan?.sales.map(sale => sale.layer.strip) else []
 
-pub view Edges() {
+pub view Highlights() {
   <g class="would-sell">
-    for place, strip in @sold key place { <Edge strip={strip} color={sale_color(place)}/> }
+    for place, strip in @sold key place { <Highlight strip={strip} color={sale_color(place)}/> }
   </g>
   if spotlight.layer is some(layer) {
-    <g class="spotlit"><Edge strip={layer.strip} color="#fff"/></g>
+    <g class="spotlit"><Highlight strip={layer.strip} color="#fff"/></g>
   }
 }
 
@@ -43,15 +42,15 @@ pub view Labels() {
   </g>
 }
 
-// The whole of a strip, even where it's covered.
-view Edge(strip: Strip, color: Literal) {
+// Picks out a strip for the plan or the pile's list, by outlining it even where it's covered.
+view Highlight(strip: Strip, color: Literal) {
   <g stroke={color}>
-    for i, panel in strip.panels() key i {
-      <InPanel panel={panel}>
-        <rect class="casing" y={-half_width} width={panel.length} height={cloth_width}/>
-        <rect class="edge" y={-half_width} width={panel.length} height={cloth_width}/>
-      </InPanel>
-    }
+    <OverPanels strip={strip}>
+      view shape(_) {
+        <Band class="casing" length={strip.length}/>
+        <Band class="edge" length={strip.length}/>
+      }
+    </OverPanels>
   </g>
 }
 

@@ -1,18 +1,15 @@
 // What's drawn over the floor while a sale is being made.
-import ../rules/course { cloth_width, half_width }
 import ../rules/floor
 import ../rules/market { Sale }
 import ../rules/strip { Strip }
 import ../words { francs }
-import ./cloth { InPanel }
+import ./panels { Band, OverPanels }
 
-// Shows the whole of the sold strip, even where it's covered.
-pub view Outline(strip: Strip, length: Int) {
-  for i, panel in strip.panels() key i {
-    <InPanel panel={panel}>
-      <rect class="outline" y={-half_width} width={length} height={cloth_width}/>
-    </InPanel>
-  }
+// Flashes over the strip that's being sold, even where it's covered, and shrinks as it's rolled up.
+pub view SaleFlash(strip: Strip, length: Int) {
+  <OverPanels strip={strip}>
+    view shape(_) { <Band class="outline" length={length}/> }
+  </OverPanels>
 }
 
 pub view PriceTag(sale: Sale) {

@@ -6,12 +6,12 @@ import ../playback
 import ../rules/floor
 import ./cloth { Cloth }
 import ./guide { Arrow, Guide }
-import ./marks { Edges, Labels }
+import ./marks { Highlights, Labels }
 import ./pointer
 import ./rolls { Sheen }
 import ./scenery { Baskets, Ground, Walls, stage_height, stage_width, wall }
 import ./seller { Seller }
-import ./sold { Outline, PriceTag }
+import ./sold { PriceTag, SaleFlash }
 
 pub view Stage() {
   strips = playback.market_now.pile.layers.size.with_noun("strip", "strips")
@@ -45,10 +45,10 @@ view WithinWalls() {
       <Cloth strip={layer.strip} length={motion.length_of(layer)}/>
     }
     if playback.selling is some(sale) {
-      <Outline strip={sale.layer.strip} length={motion.length_of(sale.layer)}/>
+      <SaleFlash strip={sale.layer.strip} length={motion.length_of(sale.layer)}/>
     }
     if aiming.guide_strip is some(strip) { <Guide strip={strip}/> }
-    <Edges/>
+    <Highlights/>
     if hint.suggestion is some(throw) { <Arrow aim={throw.aim}/> }
   </g>
 }

@@ -22,7 +22,7 @@ section { display: grid; gap: 0.6rem; align-content: start }
   transition: translate 0.12s, box-shadow 0.12s;
 }
 
-.bolt svg { width: 100%; height: 2.4rem; border-radius: 6px }
+.swatch { width: 100%; height: 2.4rem; border-radius: 6px }
 .bolt:hover { translate: 0 -2px }
 .bolt[aria-pressed="true"] { box-shadow: 0 0 0 3px var(--primary-text), 0 5px 10px rgb(0 0 0 / 0.25) }
 
@@ -38,6 +38,6 @@ section { display: grid; gap: 0.6rem; align-content: start }
   .at-hand { grid-template-rows: 2.75rem; gap: 0.4rem }
   .slot { grid-template-columns: minmax(0, 1fr) max(1.8rem, 33%); font-size: 0.62rem }
   .bolt { gap: 0; padding: 0.2rem 0.2rem 0; font-size: 0.8rem; line-height: 1.25 }
-  .bolt svg { height: 1.5rem }
+  .swatch { height: 1.5rem }
   .controls { grid-row: 2; grid-template-columns: 1fr 4.5rem; gap: 0 0.5rem }
 }

@@ -3,6 +3,7 @@ import ../aiming
 import ../frame/keys
 import ../game
 import ../playback
+import ../prints/swatch { Swatch }
 import ../rules/aim { leftmost, rightmost, widest_angle }
 import ../rules/strip { Bolt }
 import ../words { meters }
@@ -42,9 +43,13 @@ view BoltButton(slot: Int, bolt: Bolt) {
     aria-pressed={slot == aiming.slot}
     on.click={aiming.pick_up(slot)}
   >
-    <svg viewBox="0 -26 104 52" preserveAspectRatio="xMidYMid slice" aria-hidden="true">
-      <rect y="-26" width="104" height="52" fill="url(#face-{bolt.print})"/>
-    </svg>
+    <Swatch
+      class="swatch"
+      print={bolt.print}
+      cut={:wide}
+      preserveAspectRatio="xMidYMid slice"
+      aria-hidden="true"
+    />
     {meters(bolt.length)}
   </button>
 }

@@ -19,6 +19,6 @@ li {
 }
 
 .lit { background: var(--track) }
-li > svg { align-self: center; border-radius: 5px }
+.swatch { align-self: center; border-radius: 5px }
 li > :global(.offer) { padding: 0.25rem 0.35rem }
 .about { display: grid; align-content: center; font-size: 0.85rem; line-height: 1.2 }

@@ -2,6 +2,7 @@
 import icons { Icon }
 import ../game
 import ../playback
+import ../prints/swatch { Swatch }
 import ../rules/pile { Layer }
 import ../spotlight
 import ../words { meters, square_meters }
@@ -58,9 +59,7 @@ view Row(layer: Layer, area: Int) {
     on.focusin={spotlight.focus_on(layer.throw)}
     on.focusout={spotlight.blur()}
   >
-    <svg viewBox="-40 -28 80 56" aria-hidden="true">
-      <rect x="-40" y="-28" width="80" height="56" fill="url(#face-{print})"/>
-    </svg>
+    <Swatch class="swatch" print={print} aria-hidden="true"/>
     <div class="about">
       <b>{name}</b>
       <small>" {length} long, {square_meters(area)} in view"</small>

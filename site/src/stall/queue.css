@@ -32,7 +32,7 @@ li {
   scroll-snap-align: start;
 }
 
-li svg { display: block; width: 100%; border-radius: 5px }
+.swatch { display: block; width: 100%; border-radius: 5px }
 
 /* It's no wider than the part of the row that's still out of view, so it goes when the end shows. */
 .more {

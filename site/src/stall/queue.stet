@@ -2,6 +2,7 @@
 import icons { Icon }
 import ../frame/keys
 import ../game
+import ../prints/swatch { Swatch }
 
 pub view Queue(label: Str, count: Int, children: view()) {
   var scrolled = 0.0
@@ -17,9 +18,7 @@ pub view Queue(label: Str, count: Int, children: view()) {
 
 pub view Waiting(print: Int, amount: Str, is_ticked: Bool = false) {
   <li>
-    <svg viewBox="-40 -28 80 56" role="img" aria-label={game.prints[print].name()}>
-      <rect x="-40" y="-28" width="80" height="56" fill="url(#face-{print})"/>
-    </svg>
+    <Swatch class="swatch" print={print} role="img" aria-label={game.prints[print].name()}/>
     {amount}
     if is_ticked { <b class="tick">" ✓"</b> }
   </li>
