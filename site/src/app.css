@@ -52,16 +52,15 @@ main {
 .strips { grid-area: strips; padding-top: 0.2rem }
 .strips:has(:global([aria-expanded="true"])) { height: calc(var(--pile-height) + 3rem) }
 
-/* A low window scrolls anyway, and its small floor wraps the news and the plan. */
-@media (max-height: 42rem) {
+@variant low {
   .page { --room-below: 8.1rem }
 }
 
-@media (max-width: 62rem), (max-height: 42rem) {
+@variant small-title {
   h1 { font-size: 1.25rem }
 }
 
-@media (max-width: 52rem) {
+@variant stacked {
   .page { --bunting-height: 0.7rem; max-width: max(26rem, 62dvh); padding: 0.8rem 0.6rem 0.5rem }
   header { grid-template: ". toolbar" minmax(2.5rem, auto) / minmax(0, 1fr) auto; gap: 0.1rem 0.3rem }
   h1 { font-size: 1rem }
@@ -72,12 +71,12 @@ main {
 }
 
 /* Upright, the floor has the height that's left by all that's above Bowl. */
-@media (max-width: 52rem) and (orientation: portrait) {
+@variant upright {
   .page { --floor-width: max(280px, (100svh - 28.25rem) * 1.19) }
 }
 
 /* If the phone is short, the news and the line go below Bowl. */
-@media (max-width: 52rem) and (max-height: 47rem) and (orientation: portrait) {
+@variant short-upright {
   .page { --floor-width: max(280px, (100svh - 18.25rem) * 1.19) }
   header { margin-bottom: 0.3rem }
   main { display: flex; flex-direction: column; gap: 0.35rem }
@@ -89,7 +88,7 @@ main {
 }
 
 /* A phone that's held sideways. The floor fills the height, if that leaves room for the stall. */
-@media (min-width: 35rem) and (max-height: 32rem) {
+@variant sideways {
   .page {
     --floor-width: max(300px, min((100dvh - 4rem) * 1.19, 100vw - 16.5rem));
     --bunting-height: 0.5rem;

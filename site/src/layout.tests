@@ -9,12 +9,42 @@ import ./rules/solutions { mondays_win, solution }
 
 with test_tabs
 
+// Each window gets its layout.
+
+type Layout = wide | stacked | short_upright | sideways
+
+// Tells the layouts apart by where things are.
+fn layout_of(tab: BrowserTab) -> Layout {
+  floor = tab.bounding_box(css("#stage"))
+  bowl = tab.bounding_box("Bowl")
+  if tab.bounding_box(css(".at-stall")).x >= floor.x + floor.width {
+    if tab.is_visible(css(".rise")) { :sideways } else { :wide }
+  } else {
+    expect tab.is_visible(css(".rise"))
+    if tab.bounding_box(css(".commentary")).y > bowl.y { :short_upright } else { :stacked }
+  }
+}
+
+test "a window on either side of each limit gets the layout that layouts.css gives it" {
+  set_time_limit(120s)
+  windows: List<(Int, Int, Layout)> = [
+    (833, 513, :wide), (832, 513, :stacked), (833, 512, :sideways), (560, 512, :sideways),
+    (559, 512, :stacked), (833, 1000, :wide), (832, 1000, :stacked), (390, 753, :stacked),
+    (390, 752, :short_upright), (600, 600, :short_upright), (601, 600, :stacked),
+  ]
+  tab = open_stall()
+  for (width, height, layout) in windows {
+    tab.resize(width, height)
+    expect layout_of(tab) == layout
+  }
+}
+
 // All that a throw needs is in sight.
 
 // The parts that a player needs for a throw, of which any isn't wholly in the window.
 fn out_of_sight(tab: BrowserTab, width: Int, height: Int) -> List<Text> {
-  // A wide layout has the plan's total under the floor, and not under the takings.
-  total = if width > 832 and height > 512 { ".plan .total" } else { ".rise" }
+  // The wide layout has the plan's total under the floor, and not under the takings.
+  total = if tab.is_visible(css(".rise")) { ".rise" } else { ".plan .total" }
   parts: List<Text> = [
     "#stage",
     ".seller",

@@ -19,7 +19,7 @@ dd { margin: 0; text-align: right; font-variant-numeric: tabular-nums }
 .choices { position: sticky; bottom: 0; justify-content: center; padding: 0.4rem 0 1.2rem; background: var(--popover) }
 
 /* On a phone that's held sideways, the accounts go beside the verdict. */
-@media (min-width: 35rem) and (max-height: 32rem) {
+@variant sideways {
   .results { width: 42rem; padding: 0.8rem 1rem 0 }
   .closing { grid-template-columns: 1fr 1fr; gap: 0.3rem 1.2rem }
   .closing > * { grid-column: 1 }

@@ -32,7 +32,7 @@ section { display: grid; gap: 0.6rem; align-content: start }
 .controls button { grid-area: 1 / 2 / 3; height: auto; font-size: 1.15rem; font-weight: 700 }
 
 /* On a phone, the bolts that are still to come go below Bowl. */
-@media (max-width: 52rem), (max-height: 32rem) {
+@variant phone {
   section { gap: 0.3rem }
   h2 { position: absolute; clip-path: inset(50%) }
   .at-hand { grid-template-rows: 2.75rem; gap: 0.4rem }

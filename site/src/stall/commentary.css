@@ -11,10 +11,10 @@
 }
 
 /* On a phone, it always has the lines that the news of three sales needs. */
-@media (max-width: 52rem), (max-height: 32rem) {
+@variant phone {
   .commentary { height: 4lh; margin-bottom: 0; font-size: 0.85rem; line-height: 1.25 }
 }
 
-@media (min-width: 23.5rem) and (max-width: 52rem) and (orientation: portrait) {
+@variant broad-upright {
   .commentary { height: 3lh }
 }

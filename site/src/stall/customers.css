@@ -33,12 +33,12 @@ small { margin-left: 0.2rem; color: var(--muted-foreground); font: 400 0.8rem va
 .forecast, .tick { color: var(--gain); font-weight: 700 }
 .forecast.loss { color: var(--loss) }
 
-@media (max-height: 47rem) {
+@variant short {
   .at-stall { grid-template-rows: repeat(3, 4.6rem) }
   .customer { grid-template-columns: 3.5rem minmax(0, 1fr); row-gap: 0.2rem }
 }
 
-@media (max-width: 52rem) {
+@variant stacked {
   h2, small { position: absolute; clip-path: inset(50%); width: 1px; overflow: hidden }
   .at-stall { grid-template: 5.6rem / repeat(3, minmax(0, 1fr)); gap: 0.35rem }
   .customer { grid-template: 3.2rem auto 1fr / 2.4rem minmax(0, 1fr); gap: 0 0.25rem; padding: 0 0.3rem }
@@ -49,13 +49,13 @@ small { margin-left: 0.2rem; color: var(--muted-foreground); font: 400 0.8rem va
   .forecast { margin-left: auto }
 }
 
-@media (max-width: 52rem) and (max-height: 47rem) and (orientation: portrait) {
+@variant short-upright {
   .at-stall { grid-template-rows: 4.4rem }
   .customer { grid-template: 2rem auto 1fr / 1.6rem minmax(0, 1fr) }
 }
 
 /* On a phone that's held sideways, the cards share the height that the header and the bolts leave. */
-@media (min-width: 35rem) and (max-height: 32rem) {
+@variant sideways {
   section { --card-height: clamp(2rem, (100dvh - 14.5rem) / 3, 3.2rem); gap: 0.25rem }
   h2, small { position: absolute; clip-path: inset(50%); width: 1px; overflow: hidden }
   .at-stall { grid-template: repeat(3, var(--card-height)) / minmax(0, 1fr); gap: 0.25rem }

@@ -45,7 +45,7 @@ p { flex: 1; margin: 0 }
 .rise b { color: var(--gain); font-size: 0.9rem }
 
 /* On a phone, each sale has a line of its own. */
-@media (max-width: 52rem), (max-height: 32rem) {
+@variant phone {
   .plan { flex-direction: column; gap: 0.3rem; align-items: stretch; height: 10rem }
   .plan:not(:empty) { padding-block: 0.5rem }
   ol { flex-flow: column }
