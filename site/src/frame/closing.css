@@ -18,6 +18,11 @@ dd { margin: 0; text-align: right; font-variant-numeric: tabular-nums }
 .results { padding-bottom: 0 }
 .choices { position: sticky; bottom: 0; justify-content: center; padding: 0.4rem 0 1.2rem; background: var(--popover) }
 
+/* It stands in for the news. */
+@variant short-upright {
+  .closed { order: var(--news-order) }
+}
+
 /* On a phone that's held sideways, the accounts go beside the verdict. */
 @variant sideways {
   .results { width: 42rem; padding: 0.8rem 1rem 0 }

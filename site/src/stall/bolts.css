@@ -1,6 +1,6 @@
 section { display: grid; gap: 0.6rem; align-content: start }
 
-.at-hand { display: grid; grid-template: 4.25rem / repeat(3, minmax(0, 1fr)); gap: 0.6rem }
+.at-hand { display: grid; grid-template: var(--bolt-height) / repeat(3, minmax(0, 1fr)); gap: 0.6rem }
 .at-hand p { grid-column: 1 / -1; place-self: center }
 .slot { display: grid; grid-template-columns: minmax(0, 1fr) 2.1rem; gap: 0.2rem; font-size: 0.68rem }
 
@@ -35,9 +35,14 @@ section { display: grid; gap: 0.6rem; align-content: start }
 @variant phone {
   section { gap: 0.3rem }
   h2 { position: absolute; clip-path: inset(50%) }
-  .at-hand { grid-template-rows: 2.75rem; gap: 0.4rem }
+  .at-hand { gap: 0.4rem }
   .slot { grid-template-columns: minmax(0, 1fr) max(1.8rem, 33%); font-size: 0.62rem }
   .bolt { gap: 0; padding: 0.2rem 0.2rem 0; font-size: 0.8rem; line-height: 1.25 }
   .swatch { height: 1.5rem }
   .controls { grid-row: 2; grid-template-columns: 1fr 4.5rem; gap: 0 0.5rem }
+}
+
+/* The bolts that are still to come are placed apart, in the page's own column. */
+@variant short-upright {
+  section { display: contents }
 }

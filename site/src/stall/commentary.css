@@ -10,11 +10,16 @@
   scrollbar-width: thin;
 }
 
-/* On a phone, it always has the lines that the news of three sales needs. */
+/* On a phone, it always has the lines that the news of three sales needs. --news-height in
+   ../app.css allows for them. */
 @variant phone {
   .commentary { height: 4lh; margin-bottom: 0; font-size: 0.85rem; line-height: 1.25 }
 }
 
 @variant broad-upright {
   .commentary { height: 3lh }
+}
+
+@variant short-upright {
+  .commentary { order: var(--news-order) }
 }

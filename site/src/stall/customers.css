@@ -1,6 +1,6 @@
 section { display: grid; gap: 0.6rem }
 
-.at-stall { display: grid; grid-template-rows: repeat(3, 6rem); gap: 0.5rem }
+.at-stall { display: grid; grid-template-rows: repeat(3, var(--card-height)); gap: 0.5rem }
 .nobody { grid-area: 1 / 1 / -1 / -1; place-self: center }
 
 .customer {
@@ -34,13 +34,12 @@ small { margin-left: 0.2rem; color: var(--muted-foreground); font: 400 0.8rem va
 .forecast.loss { color: var(--loss) }
 
 @variant short {
-  .at-stall { grid-template-rows: repeat(3, 4.6rem) }
   .customer { grid-template-columns: 3.5rem minmax(0, 1fr); row-gap: 0.2rem }
 }
 
 @variant stacked {
   h2, small { position: absolute; clip-path: inset(50%); width: 1px; overflow: hidden }
-  .at-stall { grid-template: 5.6rem / repeat(3, minmax(0, 1fr)); gap: 0.35rem }
+  .at-stall { grid-template: var(--card-height) / repeat(3, minmax(0, 1fr)); gap: 0.35rem }
   .customer { grid-template: 3.2rem auto 1fr / 2.4rem minmax(0, 1fr); gap: 0 0.25rem; padding: 0 0.3rem }
   .portrait { grid-row: 1 }
   h3 { align-self: center; font-size: 0.78rem }
@@ -49,14 +48,14 @@ small { margin-left: 0.2rem; color: var(--muted-foreground); font: 400 0.8rem va
   .forecast { margin-left: auto }
 }
 
+/* The cards and the line are placed apart, in the page's own column. */
 @variant short-upright {
-  .at-stall { grid-template-rows: 4.4rem }
+  section { display: contents }
   .customer { grid-template: 2rem auto 1fr / 1.6rem minmax(0, 1fr) }
 }
 
-/* On a phone that's held sideways, the cards share the height that the header and the bolts leave. */
 @variant sideways {
-  section { --card-height: clamp(2rem, (100dvh - 14.5rem) / 3, 3.2rem); gap: 0.25rem }
+  section { gap: 0.25rem }
   h2, small { position: absolute; clip-path: inset(50%); width: 1px; overflow: hidden }
   .at-stall { grid-template: repeat(3, var(--card-height)) / minmax(0, 1fr); gap: 0.25rem }
 

@@ -4,7 +4,7 @@
   --room: round(down, 100% - 4rem, var(--pitch));
   display: flex;
   min-width: 0;
-  height: 3.1rem;
+  height: var(--queue-height);
   font-size: 0.72rem;
 }
 
@@ -54,4 +54,8 @@ li {
   color: var(--card);
   font-size: 0.85rem;
   line-height: 1.15rem;
+}
+
+@variant short-upright {
+  .queue { order: var(--queue-order) }
 }
