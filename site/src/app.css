@@ -47,6 +47,7 @@ header {
   margin-bottom: 0.6rem;
 }
 
+.today { display: contents }
 .money { margin-left: auto; font-size: 0.8rem; line-height: 1.1; text-align: right; white-space: nowrap }
 .takings { margin: 0 }
 .takings b { font-size: 1.3rem; font-variant-numeric: tabular-nums }
@@ -110,6 +111,11 @@ main {
   header { grid-template: ". toolbar" minmax(2.5rem, auto) / minmax(0, 1fr) auto; gap: 0.1rem 0.3rem }
   h1 { font-size: 1rem }
   .toolbar { grid-area: toolbar; justify-self: end }
+
+  /* The day has a row of its own, since the toolbar leaves too little of the first column for its name.
+     The takings' room is wider than the plan's total, so that aiming doesn't resize the picker. */
+  .today { display: grid; grid-area: 2 / span 2; grid-template-columns: minmax(0, 1fr) minmax(10rem, auto); gap: inherit; align-items: center }
+
   main { grid-template: "customers" "floor" "bolts" "strips" "planned" / minmax(0, 1fr) }
   .floor { display: contents }
   .scene { display: block }
@@ -181,6 +187,7 @@ main {
 
   header { grid-template: ". . toolbar" / minmax(0, 1fr) auto auto; gap: 0.3rem; margin-bottom: 0.25rem }
   h1 { position: absolute; clip-path: inset(50%) }
+  .today { display: contents }
 
   main {
     grid-template: "floor customers" auto "floor bolts" auto "floor strips" auto "floor planned" 1fr / var(--floor-width) minmax(0, 1fr);

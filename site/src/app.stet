@@ -30,14 +30,16 @@ view Page() {
     <Bunting/>
     <header>
       <h1>"Unroll the Wax Prints"</h1>
-      <DayPicker/>
-      <div class="money">
-        <p class="takings">
-          <span class="wide-only">"Takings "</span>
-          <b>{francs(playback.market_now.takings())}</b>
-          if game.day.target is some(target) { " of {francs(target)}" }
-        </p>
-        <PlannedRise/>
+      <div class="today">
+        <DayPicker/>
+        <div class="money">
+          <p class="takings">
+            <span class="wide-only">"Takings "</span>
+            <b>{francs(playback.market_now.takings())}</b>
+            if game.day.target is some(target) { " of {francs(target)}" }
+          </p>
+          <PlannedRise/>
+        </div>
       </div>
       <div class="toolbar"><Toolbar/></div>
     </header>

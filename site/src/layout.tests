@@ -5,6 +5,7 @@ import ./playing {
   reopen_after, reopen_on_nights_last_bolt, settle, take_aim, takings, ticked, toggle_bolt,
   toggle_strip,
 }
+import ./rules/days { Day }
 import ./rules/solutions { mondays_win, solution }
 
 with test_tabs
@@ -376,6 +377,48 @@ test "results that are too long for the window open at their top too" {
   bowl_all(tab, solution(:saturday)[12..])
   expect tab.bounding_box(css(".closing")).height > tab.bounding_box(css("dialog")).height
   expect is_within(tab.bounding_box(css(".rating")), tab.bounding_box(css("dialog")))
+}
+
+// The day's name fits its picker.
+
+// The picker's arrow is drawn in this many pixels at its right.
+const arrow_room = 21.0
+
+fn expect_days_name_to_fit(tab: BrowserTab) {
+  windows = [
+    (320, 568), (360, 550), (360, 640), (375, 800), (559, 400), (560, 320), (833, 600), (993, 800),
+  ]
+  for (width, height) in windows {
+    tab.resize(width, height)
+    picker = tab.bounding_box(css(".day-picker"))
+    name = tab.bounding_box(css(".day-picker .chosen"))
+    expect picker.x < name.x and name.x + name.width < picker.x + picker.width - arrow_room
+    expect picker.x + picker.width <= tab.bounding_box(css(".money")).x
+    expect not tab.overflows_horizontally(css("header, .day-picker"))
+    if width >= 360 {
+      expect not tab.overflows_horizontally(css(".day-picker .chosen"))
+    }
+  }
+}
+
+test "each day's name is clear of the picker's arrow, and whole from 360 pixels wide up" {
+  set_time_limit(5m)
+  tab = open_stall(is_touch_screen: each(true, false))
+  for day in Day.all {
+    go_to(tab, day.title)
+    expect tab.texts(css(".day-picker .chosen")) == [day.title]
+    expect_days_name_to_fit(tab)
+  }
+}
+
+test "a day's name fits beside the longest takings too" {
+  set_time_limit(5m)
+  (day, sum) = each((Day.friday, "136,000 F"), (Day.wednesday, "122,000 F"))
+  tab = open_stall(is_touch_screen: true)
+  reopen_after(tab, day, solution(day)[..6])
+  bowl_all(tab, solution(day)[6..7])
+  expect takings(tab) == sum
+  expect_days_name_to_fit(tab)
 }
 
 // Icons have room.

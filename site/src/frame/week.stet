@@ -11,7 +11,7 @@ import ./stars { Stars }
 
 pub view DayPicker() {
   <menus.Select class="day-picker" aria-label="Day">
-    view label() { {game.day.title} }
+    view label() { <span class="chosen">{game.day.title}</span> }
     for day in Day.all {
       <menus.Option selected={day == game.day} on.click={ask_to_open(day)}>
         <span class="title">{day.title}</span>
