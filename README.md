@@ -97,9 +97,9 @@ The Walk and Aim sliders work too, and `?` lists the keys.
 
 ### What the browser keeps
 
-- A day that's under way is kept from the moment that each throw is let go. The page reopens on it
-  with every sale made, any offers that were saved standing, and its throws there to take back. The
-  seller stands where she made the last of them.
+- A day that's under way is kept, with its offers, from the moment that each throw is let go. The
+  page reopens on it with every sale made, and the throws can still be taken back. The seller stands
+  where she made the last of them.
 - If no day is kept, the page opens on the first that has fewer than two stars. A kept day that
   can't be read, or couldn't have been played, is ignored whole.
 - Nothing is kept before a day's first throw, not even an offer, or once it has ended, been packed
@@ -108,8 +108,8 @@ The Walk and Aim sliders work too, and `?` lists the keys.
   question stays up until it's answered, even if the day ends.
 - One day is kept for all tabs. The last tab to throw, take back, or change an offer on or pack up a
   day that's under way decides it, without warning. No open tab's game changes.
-- Each day's best result is kept apart from that, from the moment of the throw that ends the day. So
-  is whether the sound is on.
+- Each day's best result is kept apart from that, from the moment of the throw that ends the day.
+  The browser also remembers whether the sound is on.
 - If a day can't be saved, its older copy is removed, since that would give bolts back. The next
   save that works keeps it whole.
 - An ended day gives up its room to its result. If that still can't be saved, the results say so,
