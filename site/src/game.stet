@@ -6,22 +6,23 @@ import ./playback
 import ./prints/print
 import ./records
 import ./rules/days { Day }
-import ./rules/diary { Progress, Turn }
+import ./rules/diary { Turn }
 import ./rules/market { Lot }
 
 // Nothing bowls for this long after a throw, so that a double click or tap throws one bolt.
 const recovery_time = 400ms
 
-// Only `move_to` changes this.
-var progress = kept.reopened else deal(records.first_unfinished())
-
-pub live day = @progress.day
-pub live seed = @progress.seed
-pub live prints = print.generate(@seed)
+// Only `make_move` changes these. They aren't one record, since a live value that's taken from one
+// would have the page count the whole floor again whenever an offer changed.
+pub var day = kept.reopened?.day else records.first_unfinished()
+pub var seed = kept.reopened?.seed else seed_for(@day)
+var history: List<Turn> = kept.reopened?.history else []
 
 // The market with every throw so far and all of its sales made. While a throw plays out, it's ahead
 // of `playback.market_now`, which is what the page shows.
-pub live market_for_next_throw = @progress.market
+pub var market_for_next_throw = kept.reopened?.market else @day.open(@seed)
+
+pub live prints = print.generate(@seed)
 
 // Where the day has got to, as it's shown. She needn't wait for a throw to end, so she can aim the
 // next in the middle of any throw but her last. At night, the throw of her last bolt turns into a
@@ -41,7 +42,7 @@ pub live phase: Phase = if not playback.play_out.running {
   :mid_throw
 }
 
-pub live has_begun = not @progress.history.is_empty()
+pub live has_begun = not @history.is_empty()
 pub live has_throws_to_lose = @has_begun and @phase != :closed
 
 // Whether it's too soon after a throw for another.
@@ -50,18 +51,17 @@ pub live can_bowl = @phase.has_next_throw and not @is_recovering
 
 pub fn toggle_offer(lot: Lot) {
   if @phase != :between_throws { return }
-  var next = copy @progress
-  next.market.toggle_offer(lot)
-  move_to(next)
+  make_move(() => @market_for_next_throw.toggle_offer(lot))
 }
 
 pub fn bowl() {
   if not @can_bowl { return }
   turn = Turn { market: @market_for_next_throw, slot: aiming.slot, aim: aiming.aim }
-  var next = copy @progress
-  next.history.push(turn)
-  next.market.play(turn.slot, turn.aim)
-  move_to(next)
+  make_move(() => {
+    @history.push(turn)
+    @market_for_next_throw.play(turn.slot, turn.aim)
+  })
+
   aiming.let_go()
   recover()
   playback.play_out(turn)
@@ -75,43 +75,46 @@ action recover() {
 }
 
 pub fn undo() {
-  var history = copy @progress.history
-  turn = history.pop() else return
-  jump_to(Progress { ..@progress, history, market: turn.market })
+  turn = copy @history.last() else return
+  make_move(() => {
+    _ = @history.pop()
+    @market_for_next_throw = turn.market
+  })
+
+  drop_latest_throw()
   aiming.line_up(turn.slot, turn.aim)
 }
 
-pub fn open(chosen: Day) {
-  jump_to(deal(chosen))
-  aiming.start_afresh()
-}
+pub fn open(chosen: Day) { begin(chosen, seed_for(chosen)) }
 
 // A night keeps its deal.
-pub fn start_over() {
-  jump_to(morning(@day, @seed))
+pub fn start_over() { begin(@day, @seed) }
+
+fn seed_for(chosen: Day) -> Int { chosen.seed else Random.below(days.night_deals) }
+
+fn begin(chosen: Day, deal: Int) {
+  make_move(() => {
+    (@day, @seed) = (chosen, deal)
+    @history.clear()
+    @market_for_next_throw = chosen.open(deal)
+  })
+
+  drop_latest_throw()
   aiming.start_afresh()
-}
-
-fn deal(chosen: Day) -> Progress {
-  morning(chosen, chosen.seed else Random.below(days.night_deals))
-}
-
-fn morning(chosen: Day, deal_seed: Int) -> Progress {
-  Progress { day: chosen, seed: deal_seed, history: [], market: chosen.open(deal_seed) }
 }
 
 // A move is saved before it's shown, since the player may not stay to watch.
-fn move_to(take next: Progress) {
-  kept.update(next, @has_throws_to_lose)
-  @progress = next
+fn make_move(change: fn()) {
+  had_throws_to_lose = @has_throws_to_lose
+  change()
+  kept.update(@day, @seed, @history, @market_for_next_throw, had_throws_to_lose)
 
   // Nana Benz's advice was for the floor and the offers as they stood.
   hint.forget()
 }
 
-// A move that leaves the latest throw behind, even if that's still playing out.
-fn jump_to(take next: Progress) {
-  move_to(next)
+// Stops playing it out, and ends the time after it in which nothing bowls.
+fn drop_latest_throw() {
   playback.stop()
   recover.stop()
 }

@@ -2,7 +2,9 @@
 // replaced whole, so that no tab changes another's game or mixes their throws.
 import json
 import ./records
-import ./rules/diary { Diary, Progress }
+import ./rules/days { Day }
+import ./rules/diary { Diary, Progress, Turn }
+import ./rules/market { Market }
 
 const storage_key = "wax-prints.day"
 
@@ -17,14 +19,14 @@ fn reopen() -> Progress? {
   (try json.try_decode<Diary>(text)).replay()
 }
 
-// Decides what's kept after any move, which has led to `progress`.
-pub fn update(progress: Progress, had_throws_to_lose: Bool) {
-  if progress.market.is_over() {
+// Decides what's kept after any move, given the day as that move has left it.
+pub fn update(day: Day, seed: Int, history: [Turn], market: Market, had_throws_to_lose: Bool) {
+  if market.is_over() {
     // If storage is full, the result needs the room that the day has been taking.
     forget()
-    records.enter(progress.day, progress.market)
-  } else if not progress.history.is_empty() {
-    save(Diary(progress.day, progress.seed, progress.history, progress.market.offers))
+    records.enter(day, market)
+  } else if not history.is_empty() {
+    save(Diary(day, seed, history, market.offers))
   } else if had_throws_to_lose {
     // Unless this tab had a day under way, what's kept is another tab's, and is left alone.
     forget()
