@@ -6,7 +6,7 @@ import ./playback
 import ./prints/print
 import ./records
 import ./rules/days { Day }
-import ./rules/diary { Turn }
+import ./rules/diary { Diary, Turn }
 import ./rules/market { Lot }
 
 // Nothing bowls for this long after a throw, so that a double click or tap throws one bolt.
@@ -107,7 +107,8 @@ fn begin(chosen: Day, deal: Int) {
 fn make_move(change: fn()) {
   had_throws_to_lose = @has_throws_to_lose
   change()
-  kept.update(@day, @seed, @history, @market_for_next_throw, had_throws_to_lose)
+  diary = Diary(@day, @seed, @history, @market_for_next_throw.offers)
+  kept.update(diary, records.result_of(@day, @market_for_next_throw), had_throws_to_lose)
 
   // Nana Benz's advice was for the floor and the offers as they stood.
   hint.forget()

@@ -1,10 +1,8 @@
 // The one day under way that the browser keeps. It's read only as the page opens, and is always
 // replaced whole, so that no tab changes another's game or mixes their throws.
 import json
-import ./records
-import ./rules/days { Day }
-import ./rules/diary { Diary, Progress, Turn }
-import ./rules/market { Market }
+import ./records { Record }
+import ./rules/diary { Diary, Progress }
 
 const storage_key = "wax-prints.day"
 
@@ -19,14 +17,14 @@ fn reopen() -> Progress? {
   (try json.try_decode<Diary>(text)).replay()
 }
 
-// Decides what's kept after any move, given the day as that move has left it.
-pub fn update(day: Day, seed: Int, history: [Turn], market: Market, had_throws_to_lose: Bool) {
-  if market.is_over() {
+// Decides what's kept after any move. There's a result if the move has ended the day.
+pub fn update(diary: Diary, result: Record?, had_throws_to_lose: Bool) {
+  if result is some(record) {
     // If storage is full, the result needs the room that the day has been taking.
     forget()
-    records.enter(day, market)
-  } else if not history.is_empty() {
-    save(Diary(day, seed, history, market.offers))
+    records.enter(diary.day, record)
+  } else if not diary.throws.is_empty() {
+    save(diary)
   } else if had_throws_to_lose {
     // Unless this tab had a day under way, what's kept is another tab's, and is left alone.
     forget()

@@ -33,16 +33,18 @@ pub fn first_unfinished() -> Day {
   Day.all.first_where(day => (best(day)?.stars else 0) < 2) else :night
 }
 
-// Saves a day's result, along with any that couldn't be saved before.
-pub fn enter(day: Day, market: Market) {
-  var results = copy @bests
-  results.add(day.name, score(day, market))
-  save(results)
-}
-
-fn score(day: Day, market: Market) -> Record {
+// A day has a result once it's over.
+pub fn result_of(day: Day, market: Market) -> Record? {
+  if not market.is_over() { return none }
   stars = day.target.map(target => days.stars(market, target)) else 0
   Record { stars, takings: market.takings() }
+}
+
+// Saves a day's result, along with any that couldn't be saved before.
+pub fn enter(day: Day, result: Record) {
+  var results = copy @bests
+  results.add(day.name, result)
+  save(results)
 }
 
 fn save(results: Records) {
